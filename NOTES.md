@@ -1,0 +1,17 @@
+# Notes
+
+## Open questions about the spec
+- **What is an alternative?** Taken as a fallback. They're tried in order, and one that fails is unwound before the next starts. Nothing chooses a branch by a claim's data.
+- **What is canceled?** Taken as the whole workflow, by a request that can come in any state. A step in flight isn't interrupted. It's waited for, and undone if it succeeds.
+- **Which steps can fail for good?** Every step that isn't marked `retry`.
+- **Is a step "after an irreversible one" if that one failed?** Taken as no, since nothing irreversible happened. So "pay by transfer, or else by check" is accepted.
+- **May a step fail for good after an irreversible one, if an alternative covers for it?** The spec makes no exception, so that's refused.
+- **Can an undo fail?** Taken as yes, but never for good. It's sent again until it succeeds, and "once" means that it succeeds once.
+
+## Rules that must always hold
+1. A step that didn't succeed is never undone.
+2. Unwinding undoes each completed step once: none twice, and none is left behind.
+3. Steps in a sequence are undone in reverse order, and only after the branches still in flight have answered.
+4. A workflow is refused if a step that can fail for good may finish after an irreversible one.
+5. Once an irreversible step has succeeded, the workflow is never unwound.
+6. A claim is never stranded. Every state has a row for each outcome that can come, and has a call in flight or is an ending.
