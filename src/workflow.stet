@@ -1,0 +1,99 @@
+// A workflow as its author wrote it, and the parser for that text.
+import scan
+
+pub type Node = step(Step) | group(Kind, Members)
+pub type Kind = sequence | parallel | alternatives
+pub type Members = List<Node> where it.size > 0
+
+pub data Step {
+  name: Text,
+  undo: Text?,       // An irreversible step has none.
+  is_retried: Bool,  // It's started again until it succeeds.
+  line: Int,
+}
+
+pub fn Step.is_irreversible(self) -> Bool { @undo is none }
+
+pub fn Step.can_fail_for_good(self) -> Bool { not @is_retried }
+
+// Returns the whole text as one sequence.
+pub fn parse(text: Str) -> Node {
+  var parser = Parser {
+    input: scan.new(text, scan.Comments { line: "#" }),
+    lines: scan.LineIndex.new(text),
+  }
+
+  var nodes = List<Node>()
+  while parser.input.skip_to_token() is not none {
+    nodes.push(parser.node() catch TooDeep(_) {
+      fail parser.input.error("groups are nested too deeply")
+    })
+  }
+
+  members = Members.of(nodes) else fail parser.input.error("a workflow needs at least one step")
+  :group(:sequence, members)
+}
+
+const name_bytes = ascii_set_where(c => c.is_letter() or c.is_digit() or c is '_' | '-' | '.')
+
+type Parser { input: scan.Scanner, lines: scan.LineIndex, line_by_name: Map<Text, Int> = Map() }
+
+fn Parser.node(edit self) -> Node {
+  max_depth 1000
+
+  (start, word) = @word()
+  if word == "step" { return :step(@step(@lines.line_at(start))) }
+  kind = Kind.from_name(word)
+    else fail @input.error_at(start, "expected step, sequence, parallel or alternatives")
+
+  @input.expect_token("\{")
+  var nodes = List<Node>()
+  while not @input.eat_token("}") {
+    if @input.is_at_end() { fail @input.error_at(start, "this group is never closed") }
+    nodes.push(@node())
+  }
+
+  members = Members.of(nodes) else fail @input.error_at(start, "a group needs at least one step")
+  :group(kind, members)
+}
+
+fn Parser.step(edit self, line: Int) -> Step {
+  name = @new_name()
+  after_name = @input.offset()
+  undo: Text? = match @word().1 {
+    "undo" => @new_name()
+    "irreversible" => none
+    else => fail @input.error_at(after_name, "{name} needs \"undo ACTION\" or \"irreversible\"")
+  }
+
+  Step { name, undo, is_retried: @input.eat_keyword("retry", name_bytes), line }
+}
+
+// Steps and undo actions share one set of names, so that an outcome can only mean one call.
+fn Parser.new_name(edit self) -> Text {
+  (start, name) = @word()
+  if name.is_empty() or not name[0].is_letter() {
+    fail @input.error_at(start, "expected a name that begins with a letter")
+  }
+
+  if is_keyword(name) {
+    fail @input.error_at(start, "expected a name, but {name} is a keyword")
+  }
+
+  if @line_by_name.get(name) is some(line) {
+    fail @input.error_at(start, "{name} is already used on line {line}")
+  }
+
+  @line_by_name[name] = @lines.line_at(start)
+  name
+}
+
+// Returns where the next word starts, and the word, which is empty if something else comes next.
+fn Parser.word(edit self) -> (Size, Text) {
+  _ = @input.skip_to_token()
+  (@input.offset(), @input.eat_word(name_bytes))
+}
+
+fn is_keyword(word: Str) -> Bool {
+  word is "step" | "undo" | "irreversible" | "retry" or Kind.from_name(word) is not none
+}

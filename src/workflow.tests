@@ -1,0 +1,47 @@
+test "steps and groups are read in order" {
+  text = """
+    step open undo close  # A comment runs to the end of its line.
+    alternatives \{
+      parallel \{ step pay.v2 irreversible retry }
+    }
+    """
+  open = Step { name: "open", undo: "close", is_retried: false, line: 1 }
+  pay = Step { name: "pay.v2", undo: none, is_retried: true, line: 3 }
+  expect parse(text)
+    == :group(:sequence, [:step(open), :group(:alternatives, [:group(:parallel, [:step(pay)])])])
+}
+
+fn mistake_in(text: Str) -> Text {
+  _ = parse(text) catch e { return "{e.line}:{e.column} {e.message}" }
+  "none"
+}
+
+test mistake_in {
+  ""                                         => "1:1 a workflow needs at least one step"
+  "stop a undo b"                            => "1:1 expected step, sequence, parallel or alternatives"
+  "step a undo b }"                          => "1:15 expected step, sequence, parallel or alternatives"
+  "step a undo b irreversible"               => "1:15 expected step, sequence, parallel or alternatives"
+  "step a\nstep b undo c"                    => "1:7 a needs \"undo ACTION\" or \"irreversible\""
+  "step a undo\nstep b undo c"               => "2:1 expected a name, but step is a keyword"
+  "step -a undo b"                           => "1:6 expected a name that begins with a letter"
+  "step a undo"                              => "1:12 expected a name that begins with a letter"
+  "step a undo b\nstep b undo c"             => "2:6 b is already used on line 1"
+  "step a undo a"                            => "1:13 a is already used on line 1"
+  "parallel \{ }"                            => "1:1 a group needs at least one step"
+  "parallel \{ step a undo b\n"              => "1:1 this group is never closed"
+  "step a undo b\r\nstep c irreversible\r\n" => "none"
+}
+
+test "nesting that would overflow the stack is a mistake" {
+  expect mistake_in("sequence\{".repeat(100_000)).ends_with("groups are nested too deeply")
+}
+
+test "damaged text is read or reported, without a panic" (position: u8, new_char: Char?) {
+  text = "step a undo b # note\nalternatives \{ parallel \{ step c irreversible retry } }"
+  at = Int(position) % text.size
+  damaged: Text = if new_char is some(c) { "{text[..at]}{c}{text[at + 1..]}" } else { text[..at] }
+  _ = parse(damaged) catch e {
+    expect e.offset <= damaged.size
+    return
+  }
+}
