@@ -1,6 +1,7 @@
 // The command line. This is the only module that reads or prints anything.
 import cli
 import io
+import ./plans { Plan }
 import ./workflow
 
 // Compiles a workflow with undo actions into a flat transition table.
@@ -12,12 +13,21 @@ Command is cli.Cli
 // The input was read, but is wrong. The message may have several lines.
 data Rejected { message: Text }
 
-fn load(file: cli.FileOrDash) -> workflow.Node {
+fn load(file: cli.FileOrDash) -> Plan {
   bytes = io.reader_or_stdin(file.path()).read_all()
   text = bytes.utf8() else fail Rejected { message: "{file.text()}: the file isn't UTF-8" }
-  workflow.parse(text.trim_prefix("\u{feff}")) catch e {
+  top_level = workflow.parse(text.trim_prefix("\u{feff}")) catch e {
     fail Rejected { message: "{file.text()}:{e.line}:{e.column}: {e.message}" }
   }
+
+  plan = plans.flatten(top_level)
+  for step in plan.unreachable {
+    io.print_error(
+      "{file.text()}:{step.line}: warning: {step.name} never runs, since an earlier alternative can't fail"
+    )
+  }
+
+  plan
 }
 
 fn run(command: Command) {

@@ -1,5 +1,6 @@
 // These tests run the real main on a simulated machine.
 import server/scenarios { CommandResult, run_command }
+import ./helpers { source }
 
 const claim_flow: [u8] = embed "../examples/claim.flow"
 
@@ -31,5 +32,14 @@ test "a missing file or a wrong command exits with 2" with scenarios {
       == CommandResult { exit_code: 2, stderr: "claimflow: \"x\": no such file or folder\n" }
     expect run_command("compile claim.flow").exit_code == 2
     expect run_command("--help").stdout.contains("usage")
+  })
+}
+
+test "an alternative that can never be tried gets a warning" with scenarios {
+  with_tool(() => {
+    expect run_command("check -", input: source("alt( a* b )")) == CommandResult {
+      stdout: "accepted\n",
+      stderr: "-:3: warning: b never runs, since an earlier alternative can't fail\n",
+    }
   })
 }

@@ -16,8 +16,8 @@ pub fn Step.is_irreversible(self) -> Bool { @undo is none }
 
 pub fn Step.can_fail_for_good(self) -> Bool { not @is_retried }
 
-// Returns the whole text as one sequence.
-pub fn parse(text: Str) -> Node {
+// Returns the workflow's top level, which runs as a sequence.
+pub fn parse(text: Str) -> Members {
   var parser = Parser {
     input: scan.new(text, scan.Comments { line: "#" }),
     lines: scan.LineIndex.new(text),
@@ -30,8 +30,7 @@ pub fn parse(text: Str) -> Node {
     })
   }
 
-  members = Members.of(nodes) else fail parser.input.error("a workflow needs at least one step")
-  :group(:sequence, members)
+  Members.of(nodes) else fail parser.input.error("a workflow needs at least one step")
 }
 
 const name_bytes = ascii_set_where(c => c.is_letter() or c.is_digit() or c is '_' | '-' | '.')

@@ -7,8 +7,7 @@ test "steps and groups are read in order" {
     """
   open = Step { name: "open", undo: "close", is_retried: false, line: 1 }
   pay = Step { name: "pay.v2", undo: none, is_retried: true, line: 3 }
-  expect parse(text)
-    == :group(:sequence, [:step(open), :group(:alternatives, [:group(:parallel, [:step(pay)])])])
+  expect parse(text) == [:step(open), :group(:alternatives, [:group(:parallel, [:step(pay)])])]
 }
 
 fn mistake_in(text: Str) -> Text {
