@@ -1,7 +1,9 @@
 // The command line. This is the only module that reads or prints anything.
 import cli
 import io
-import ./plans { Plan }
+import ./plans
+import ./report
+import ./safety { SafePlan }
 import ./workflow
 
 // Compiles a workflow with undo actions into a flat transition table.
@@ -13,7 +15,7 @@ Command is cli.Cli
 // The input was read, but is wrong. The message may have several lines.
 data Rejected { message: Text }
 
-fn load(file: cli.FileOrDash) -> Plan {
+fn load(file: cli.FileOrDash) -> SafePlan {
   bytes = io.reader_or_stdin(file.path()).read_all()
   text = bytes.utf8() else fail Rejected { message: "{file.text()}: the file isn't UTF-8" }
   top_level = workflow.parse(text.trim_prefix("\u{feff}")) catch e {
@@ -21,13 +23,11 @@ fn load(file: cli.FileOrDash) -> Plan {
   }
 
   plan = plans.flatten(top_level)
-  for step in plan.unreachable {
-    io.print_error(
-      "{file.text()}:{step.line}: warning: {step.name} never runs, since an earlier alternative can't fail"
-    )
+  for step in plan.unreachable { io.print_error("{file.text()}:{report.unreachable(step)}") }
+  safety.accept(plan) catch refusal {
+    lines = refusal.hazards.map(hazard => "{file.text()}:{report.hazard(plan, hazard)}")
+    fail Rejected { message: lines.join("\n") }
   }
-
-  plan
 }
 
 fn run(command: Command) {

@@ -43,3 +43,12 @@ test "an alternative that can never be tried gets a warning" with scenarios {
     }
   })
 }
+
+test "a refusal names every step at fault" with scenarios {
+  with_tool(() => {
+    expect run_command("check -", input: source("par( a pay! ) b")) == rejected("""
+      -:2: refused: a can fail for good, and may finish after the irreversible pay (line 3)
+      -:5: refused: b can fail for good, and may finish after the irreversible pay (line 3)
+      """)
+  })
+}
