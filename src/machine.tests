@@ -1,0 +1,67 @@
+import ./helpers { plan_of }
+
+// Plays outcomes such as "a+ b-", where + is a success of the step's call and - is a failure.
+// Returns what's done at the start and after each outcome. A dot means nothing.
+fn play(short: Str, outcomes: Str) -> Text {
+  plan = plan_of(short)
+  var move = begin(plan)
+  var turns: List<Text> = [shown(plan, move)]
+  for word in outcomes.words() {
+    outcome = outcome_of(plan, move.next, word)
+    expect move.next.possible_outcomes().has(outcome)
+    move = advance(plan, move.next, outcome)
+    turns.push(shown(plan, move))
+  }
+
+  turns.join(" | ")
+}
+
+fn outcome_of(plan: Plan, state: State, word: Str) -> Outcome {
+  name = word[..word.size - 1]
+  step = plan.entries.find_where(entry => entry.step.name == name) else panic("no such step")
+  match (state.statuses[step] == :undoing, word.ends_with("+")) {
+    (false, true) => :succeeded(step)
+    (false, false) => :failed(step)
+    (true, true) => :undone(step)
+    (true, false) => :undo_failed(step)
+  }
+}
+
+fn shown(plan: Plan, move: Move) -> Text {
+  var words: List<Text> = move.actions.starts.map(step => plan.entries[step].step.name)
+  for step in move.actions.undos { words.push("un_{plan.entries[step].step.name}") }
+  if move.next.ending() is some(ending) { words.push(ending.name) }
+  if words.is_empty() { "." } else { words.join(" ") }
+}
+
+test "a sequence runs in order, and is undone in reverse without the step that failed" {
+  expect play("a b c", "a+ b+ c+") == "a | b | c | completed"
+  expect play("a b c", "a-") == "a | failed"
+  expect play("a b c", "a+ b+ c- b+ a+") == "a | b | c | un_b | un_a | failed"
+}
+
+test "a retried step and an undo are sent again until they succeed" {
+  expect play("a b* c", "a+ b- b+ c- b- b+ a+") == "a | b | b | c | un_b | un_b | un_a | failed"
+}
+
+test "a parallel group waits for all of its branches" {
+  expect play("par( a b ) c", "b+ a+ c- a+ b+") == "a b | . | c | un_a un_b | . | failed"
+}
+
+test "a branch in flight is waited for, and is undone only if it succeeds" {
+  expect play("a par( b c )", "a+ b- c+ c+ a+") == "a | b c | . | un_c | un_a | failed"
+  expect play("a par( b c )", "a+ b- c- a+") == "a | b c | . | un_a | failed"
+}
+
+test "a branch that's given up starts nothing more" {
+  expect play("par( a seq( b c ) )", "a- b+ b+") == "a b | . | un_b | failed"
+  expect play("par( a b* )", "a- b-") == "a b | . | failed"
+  expect play("par( a alt( b c ) )", "a- b-") == "a b | . | failed"
+}
+
+test "an alternative is unwound before the next is tried" {
+  expect play("alt( seq( a b ) c ) d", "a+ b- a+ c+ d- c+")
+    == "a | b | un_a | c | d | un_c | failed"
+  expect play("alt( a b ) c", "a+ c+") == "a | c | completed"
+  expect play("alt( a b ) c", "a- b-") == "a | b | failed"
+}
