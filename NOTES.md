@@ -15,3 +15,11 @@
 4. A workflow is refused if a step that can fail for good may finish after an irreversible one.
 5. Once an irreversible step has succeeded, the workflow is never unwound.
 6. A claim is never stranded. Every state has a row for each outcome that can come, and has a call in flight or is an ending.
+
+## Other rules
+- A cancel that comes while the workflow is already failing changes nothing, and the ending is `failed`. If the cancel came first, the ending is `canceled`.
+- When a group is unwound, each of its parallel branches is undone as soon as it has stopped, without waiting for the others. The steps before the group wait for all of them.
+- A `retry` step that fails after it has been given up isn't started again.
+- Names are ASCII letters, digits, `_`, `-` and `.`, begin with a letter, and aren't keywords. No two steps or undo actions share one.
+- A group can't be empty, and nesting is limited to 1,000 levels.
+- An alternative after one that can't fail gets a warning. It's left out of the table, and isn't a reason to refuse the workflow.

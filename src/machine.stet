@@ -5,8 +5,10 @@ pub data State { phase: Phase, statuses: List<Status> }
 
 pub type Phase =
   | forward
-  | committed  // An irreversible step has succeeded.
+  | cancel_pending  // A cancel is waiting to see whether an irreversible step in flight succeeds.
+  | committed       // An irreversible step has succeeded.
   | failing
+  | canceling
 
 // A step that failed or was undone is idle again, so that states with the same future are equal.
 pub type Status =
@@ -18,14 +20,14 @@ pub type Status =
   | owed      // It succeeded and has been given up, so it's undone when the steps after it are.
   | undoing
 
-pub type Outcome = succeeded(Size) | failed(Size) | undone(Size) | undo_failed(Size)
+pub type Outcome = succeeded(Size) | failed(Size) | undone(Size) | undo_failed(Size) | cancel
 
 // The calls to make, all at once.
-pub data Actions { starts: List<Size>, undos: List<Size> }
+pub data Actions { starts: List<Size>, undos: List<Size>, refuses_cancel: Bool = false }
 
 pub data Move { actions: Actions, next: State }
 
-pub type Ending = completed | failed
+pub type Ending = completed | failed | canceled
 
 pub fn begin(plan: Plan) -> Move {
   var state = State { phase: :forward, statuses: List.filled(plan.entries.size, Status.idle) }
@@ -41,9 +43,15 @@ pub fn advance(plan: Plan, state: State, outcome: Outcome) -> Move {
     :failed(step) => next.record_failure(plan, step)
     :undone(step) => next.statuses[step] = :idle
     :undo_failed(step) => next.statuses[step] = :owed
+    :cancel => if next.phase == :forward { next.phase = :cancel_pending }
   }
 
-  dispatch(plan, next)
+  if next.phase == :cancel_pending and not next.is_running_irreversible(plan) { next.unwind() }
+
+  var move = dispatch(plan, next)
+  move.actions.refuses_cancel =
+    next.phase == :committed and (outcome == :cancel or state.phase == :cancel_pending)
+  move
 }
 
 pub fn State.possible_outcomes(self) -> List<Outcome> {
@@ -56,6 +64,7 @@ pub fn State.possible_outcomes(self) -> List<Outcome> {
     }
   }
 
+  if not outcomes.is_empty() { outcomes.push(:cancel) }
   outcomes
 }
 
@@ -63,6 +72,7 @@ pub fn State.ending(self) -> Ending? {
   match @phase {
     :forward | :committed if @statuses.all(is_settled) => :completed
     :failing if @statuses.all(status => status == :idle) => :failed
+    :canceling if @statuses.all(status => status == :idle) => :canceled
     else => none
   }
 }
@@ -89,10 +99,22 @@ fn State.record_failure(edit self, plan: Plan, step: Size) {
       @give_up(fallback.abandoned.start, fallback.abandoned.end)
       @schedule(fallback.first_choice)
     } else {
-      @give_up(0, @statuses.size)
-      @phase = :failing
+      @unwind()
     }
   }
+}
+
+fn State.is_running_irreversible(self, plan: Plan) -> Bool {
+  for step, status in @statuses {
+    if status == :running and plan.entries[step].step.is_irreversible() { return true }
+  }
+
+  false
+}
+
+fn State.unwind(edit self) {
+  @give_up(0, @statuses.size)
+  @phase = if @phase == :cancel_pending { :canceling } else { :failing }
 }
 
 fn State.schedule(edit self, steps: [Size]) {
@@ -131,6 +153,8 @@ fn dispatch(plan: Plan, state: State) -> Move {
 
 // This also makes an alternative wait until the one before it has been unwound.
 fn can_start(plan: Plan, state: State, step: Size) -> Bool {
+  if state.phase == :cancel_pending { return false }
+
   // What holds a step up is usually just before it, so searching backward keeps this quick.
   for earlier in reverse 0..step {
     if not is_settled(state.statuses[earlier]) and plan.relation(earlier, step) != :parallel {

@@ -1,7 +1,7 @@
 import ./helpers { plan_of }
 
-// Plays outcomes such as "a+ b-", where + is a success of the step's call and - is a failure.
-// Returns what's done at the start and after each outcome. A dot means nothing.
+// Plays outcomes such as "a+ b- cancel", where + is a success of the step's call and - is a
+// failure. Returns what's done at the start and after each outcome. A dot means nothing.
 fn play(short: Str, outcomes: Str) -> Text {
   plan = plan_of(short)
   var move = begin(plan)
@@ -17,6 +17,7 @@ fn play(short: Str, outcomes: Str) -> Text {
 }
 
 fn outcome_of(plan: Plan, state: State, word: Str) -> Outcome {
+  if word == "cancel" { return :cancel }
   name = word[..word.size - 1]
   step = plan.entries.find_where(entry => entry.step.name == name) else panic("no such step")
   match (state.statuses[step] == :undoing, word.ends_with("+")) {
@@ -30,6 +31,7 @@ fn outcome_of(plan: Plan, state: State, word: Str) -> Outcome {
 fn shown(plan: Plan, move: Move) -> Text {
   var words: List<Text> = move.actions.starts.map(step => plan.entries[step].step.name)
   for step in move.actions.undos { words.push("un_{plan.entries[step].step.name}") }
+  if move.actions.refuses_cancel { words.push("too_late") }
   if move.next.ending() is some(ending) { words.push(ending.name) }
   if words.is_empty() { "." } else { words.join(" ") }
 }
@@ -64,4 +66,31 @@ test "an alternative is unwound before the next is tried" {
     == "a | b | un_a | c | d | un_c | failed"
   expect play("alt( a b ) c", "a+ c+") == "a | c | completed"
   expect play("alt( a b ) c", "a- b-") == "a | b | failed"
+}
+
+test "a cancel waits for the steps in flight, and then unwinds" {
+  expect play("a b c", "a+ cancel b+ b+ a+") == "a | b | . | un_b | un_a | canceled"
+  expect play("par( a b )", "a+ cancel cancel b- a+") == "a b | . | un_a | . | . | canceled"
+  expect play("alt( seq( a b ) c )", "a+ b- cancel a+") == "a | b | un_a | . | canceled"
+}
+
+test "a cancel changes nothing once the workflow is failing" {
+  expect play("a b", "a+ b- cancel a+") == "a | b | un_a | . | failed"
+}
+
+test "a cancel is refused after an irreversible step" {
+  expect play("p! a*", "p+ cancel a- a+") == "p | a | too_late | a | completed"
+}
+
+test "an irreversible step in flight decides a cancel" {
+  expect play("a p!", "a+ cancel p+") == "a | p | . | too_late completed"
+  expect play("a p!", "a+ cancel p- a+") == "a | p | . | un_a | canceled"
+  expect play("alt( p! q! )", "cancel p-") == "p | . | canceled"
+}
+
+test "nothing is started or undone while a cancel is pending" {
+  expect play("par( p!* seq( a* q!* ) )", "cancel a+ p+") == "p a | . | . | q too_late"
+  expect play("par( p!* seq( a* q!* ) )", "cancel a+ p- a+") == "p a | . | . | un_a | canceled"
+  expect play("par( p!* q!* )", "cancel p- q-") == "p q | . | . | canceled"
+  expect play("par( p!* q!* )", "cancel p- q+ p+") == "p q | . | . | p too_late | completed"
 }
