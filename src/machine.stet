@@ -77,6 +77,16 @@ pub fn State.ending(self) -> Ending? {
   }
 }
 
+pub fn State.gives_up_irreversible(self, plan: Plan) -> Bool {
+  for step, status in @statuses {
+    if status is :draining | :owed | :undoing and plan.entries[step].step.is_irreversible() {
+      return true
+    }
+  }
+
+  false
+}
+
 fn State.succeed(edit self, plan: Plan, step: Size) {
   if @statuses[step] == :draining {
     @statuses[step] = :owed

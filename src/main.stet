@@ -4,11 +4,13 @@ import io
 import ./plans
 import ./report
 import ./safety { SafePlan }
+import ./transitions
 import ./workflow
 
 // Compiles a workflow with undo actions into a flat transition table.
 type Command =
   | check(file: cli.FileOrDash)  // say whether the workflow is accepted
+  | table(file: cli.FileOrDash)  // print the transition table
 
 Command is cli.Cli
 
@@ -35,6 +37,10 @@ fn run(command: Command) {
     :check(file) => {
       _ = load(file)
       Console.print("accepted")
+    }
+    :table(file) => {
+      compiled = transitions.compile(load(file))
+      io.with_stdout(add => report.each_table_line(compiled, line => add(line)))
     }
   }
 }

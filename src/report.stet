@@ -1,6 +1,8 @@
 // The wording of what the command prints.
+import ./machine { Actions, Outcome }
 import ./plans { Plan }
 import ./safety { Hazard }
+import ./transitions { Row, Table }
 import ./workflow { Step }
 
 pub fn unreachable(step: Step) -> Text {
@@ -12,4 +14,110 @@ pub fn hazard(plan: Plan, found: Hazard) -> Text {
   early = plan.entries[found.irreversible].step
   "{late.line}: refused: {late.name} can fail for good, "
     + "and may finish after the irreversible {early.name} (line {early.line})"
+}
+
+// Passes on the table a line at a time, since it can be very long.
+pub fn each_table_line<E>(compiled: Table, emit: fn(Str) fails E) {
+  layout = Layout.new(compiled)
+  emit(layout.heading())
+  emit(layout.opening())
+  for state, rows in compiled.rows {
+    for row in rows { emit(layout.row(state, row)) }
+  }
+}
+
+// Turns a table's rows into lines with aligned columns.
+type Layout { compiled: read Table, labels: List<Text>, number_width: Int, outcome_width: Int }
+
+fn Layout.new(compiled: Table) -> Layout {
+  // An ending goes by its name, and the other states are numbered from 1.
+  var labels = List<Text>(), count = 0
+  for state in compiled.states {
+    if state.ending() is some(ending) {
+      labels.push(ending.name)
+    } else {
+      count += 1
+      labels.push("{count}")
+    }
+  }
+
+  var outcome_width = "outcome".size
+  for entry in compiled.plan.entries {
+    outcome_width = max(outcome_width, "{entry.step.name}:fail".size)
+    if entry.step.undo is some(undo) { outcome_width = max(outcome_width, "{undo}:fail".size) }
+  }
+
+  Layout { compiled, labels, number_width: max("state".size, "{count}".size), outcome_width }
+}
+
+fn Layout.heading(self) -> Text { @line("state", "phase", "outcome", "next", "actions") }
+
+fn Layout.opening(self) -> Text {
+  opening = @compiled.opening
+  @line(
+    "begin",
+    "-",
+    "-",
+    @labels[opening.next],
+    actions_text(@compiled.plan, opening.actions, none),
+  )
+}
+
+fn Layout.row(self, state: Size, row: Row) -> Text {
+  @line(
+    @labels[state],
+    @compiled.states[state].phase.name,
+    outcome_text(@compiled.plan, row.outcome),
+    @labels[row.transition.next],
+    actions_text(@compiled.plan, row.transition.actions, row.outcome),
+  )
+}
+
+fn Layout.line(self, state: Str, phase: Str, outcome: Str, next: Str, actions: Str) -> Text {
+  cells = [
+    state.pad_end(@number_width),
+    phase.pad_end("cancel_pending".size),
+    outcome.pad_end(@outcome_width),
+    next.pad_end(max(@number_width, "completed".size)),
+  ]
+
+  "{cells.join("  ")}  {actions}\n"
+}
+
+fn outcome_text(plan: Plan, outcome: Outcome) -> Text {
+  match outcome {
+    :succeeded(step) => "{step_name(plan, step)}:ok"
+    :failed(step) => "{step_name(plan, step)}:fail"
+    :undone(step) => "{undo_name(plan, step)}:ok"
+    :undo_failed(step) => "{undo_name(plan, step)}:fail"
+    :cancel => "cancel"
+  }
+}
+
+// A call is shown as a retry if its own failure is the cause.
+fn actions_text(plan: Plan, actions: Actions, cause: Outcome?) -> Text {
+  var parts = List<Text>()
+  if actions.refuses_cancel { parts.push("refuse cancel") }
+  for step in actions.undos {
+    parts.push(
+      if cause == Outcome.undo_failed(step) {
+        "retry {undo_name(plan, step)}"
+      } else {
+        "undo {step_name(plan, step)} with {undo_name(plan, step)}"
+      }
+    )
+  }
+
+  for step in actions.starts {
+    verb = if cause == Outcome.failed(step) { "retry" } else { "start" }
+    parts.push("{verb} {step_name(plan, step)}")
+  }
+
+  if parts.is_empty() { "-" } else { parts.join(", ") }
+}
+
+fn step_name(plan: Plan, step: Size) -> Str { plan.entries[step].step.name }
+
+fn undo_name(plan: Plan, step: Size) -> Str {
+  plan.entries[step].step.undo else panic("a table never undoes an irreversible step")
 }
