@@ -4,13 +4,16 @@ import io
 import ./plans
 import ./report
 import ./safety { SafePlan }
-import ./transitions
+import ./tracing { Trace }
+import ./transitions { Table }
 import ./workflow
 
 // Compiles a workflow with undo actions into a flat transition table.
 type Command =
   | check(file: cli.FileOrDash)  // say whether the workflow is accepted
   | table(file: cli.FileOrDash)  // print the transition table
+  // follow outcomes: NAME:ok, NAME:fail, ok, fail or cancel
+  | trace(file: cli.FileOrDash, outcomes: List<Text>)
 
 Command is cli.Cli
 
@@ -32,6 +35,23 @@ fn load(file: cli.FileOrDash) -> SafePlan {
   }
 }
 
+// If an outcome doesn't fit, the trace up to there is still printed.
+fn print_trace(compiled: Table, words: [Text]) {
+  var followed = Trace.new(compiled)
+  for word in words {
+    outcome = report.read_outcome(followed, word) else break
+    if not followed.follow(outcome) { panic("an outcome is only read if it has a row") }
+  }
+
+  io.with_stdout(add => report.each_trace_line(followed, line => add(line)))
+  count = followed.rows.size
+  if words.get(count) is some(word) {
+    fail Rejected {
+      message: "claimflow: outcome {count + 1}, \"{word}\", doesn't fit: the workflow {report.standing(followed)}",
+    }
+  }
+}
+
 fn run(command: Command) {
   match command {
     :check(file) => {
@@ -42,6 +62,7 @@ fn run(command: Command) {
       compiled = transitions.compile(load(file))
       io.with_stdout(add => report.each_table_line(compiled, line => add(line)))
     }
+    :trace(file, outcomes) => print_trace(transitions.compile(load(file)), outcomes)
   }
 }
 

@@ -98,3 +98,63 @@ test "a reader that goes away ends the tool with 141" with scenarios {
     expect process.wait_for_exit(1m) == 141
   })
 }
+
+test "a trace shows the rows that the outcomes take" with scenarios {
+  with_tool(() => {
+    expect run_command(
+      "trace - a:ok c:fail b:ok un_b:fail un_b:ok un_a:ok",
+      input: source("a par( b c )"),
+    )
+      == CommandResult {
+        stdout: """
+          state  phase           outcome    next       actions
+          begin  -               -          1          start a
+          1      forward         a:ok       2          start b, start c
+          2      forward         c:fail     7          -
+          7      failing         b:ok       10         undo b with un_b
+          10     failing         un_b:fail  10         retry un_b
+          10     failing         un_b:ok    13         undo a with un_a
+          13     failing         un_a:ok    failed     -
+          The workflow has ended as failed.
+
+          """,
+      }
+  })
+}
+
+fn last_line(outcomes: Str) -> Text {
+  result = run_command("trace claim.flow {outcomes}")
+  expect result.exit_code == 0 and result.stderr == ""
+  result.stdout.lines().last() else panic("there's no output")
+}
+
+test "a trace that runs out of outcomes says what's in flight" with scenarios {
+  with_tool(() => {
+    expect last_line("") == "The workflow is waiting for open_claim."
+    expect last_line("open_claim:ok order_parts:ok cancel")
+      == "The workflow is waiting for book_assessor, reserve_car, return_parts."
+  })
+}
+
+test "a bare ok or fail is for the first call in flight" with scenarios {
+  with_tool(() => {
+    expect last_line("ok ok fail") == "The workflow is waiting for issue_voucher, order_parts."
+    expect last_line("ok ok ok ok ok fail ok") == "The workflow has ended as completed."
+    expect last_line("ok cancel ok ok fail fail ok") == "The workflow has ended as canceled."
+  })
+}
+
+test "an outcome that doesn't fit stops the trace" with scenarios {
+  with_tool(() => {
+    word = each("open_claim:ok", "pay_garage:ok", "release_car:ok", "reserve_car", "nothing:ok")
+    expect run_command("trace claim.flow ok {word} ok") == CommandResult {
+      exit_code: 1,
+      stdout: run_command("trace claim.flow ok").stdout,
+      stderr: "claimflow: outcome 2, \"{word}\", doesn't fit: "
+        + "the workflow is waiting for book_assessor, reserve_car, order_parts\n",
+    }
+
+    expect run_command("trace claim.flow fail cancel").stderr
+      == "claimflow: outcome 2, \"cancel\", doesn't fit: the workflow has ended as failed\n"
+  })
+}

@@ -2,6 +2,7 @@
 import ./machine { Actions, Outcome }
 import ./plans { Plan }
 import ./safety { Hazard }
+import ./tracing { Trace }
 import ./transitions { Row, Table }
 import ./workflow { Step }
 
@@ -24,6 +25,44 @@ pub fn each_table_line<E>(compiled: Table, emit: fn(Str) fails E) {
   for state, rows in compiled.rows {
     for row in rows { emit(layout.row(state, row)) }
   }
+}
+
+// Passes on the rows that were taken, as they appear in the table, and then where the run stands.
+pub fn each_trace_line<E>(run: Trace, emit: fn(Str) fails E) {
+  layout = Layout.new(run.compiled)
+  emit(layout.heading())
+  emit(layout.opening())
+  var state = run.compiled.opening.next
+  for row in run.rows {
+    emit(layout.row(state, row))
+    state = row.transition.next
+  }
+
+  emit("The workflow {standing(run)}.\n")
+}
+
+// Completes a sentence that begins "the workflow".
+pub fn standing(run: Trace) -> Text {
+  if run.compiled.states[run.state].ending() is some(ending) { return "has ended as {ending.name}" }
+  plan = run.compiled.plan
+  var calls = List<Str>()
+  for row in run.choices() {
+    if row.outcome is :succeeded(step) { calls.push(step_name(plan, step)) }
+    if row.outcome is :undone(step) { calls.push(undo_name(plan, step)) }
+  }
+
+  "is waiting for {calls.join(", ")}"
+}
+
+// Finds the outcome that a word stands for, among those that can come next. It's written as in the
+// table, except that a bare "ok" or "fail" is for the first call in flight.
+pub fn read_outcome(run: Trace, word: Str) -> Outcome? {
+  for row in run.choices() {
+    text = outcome_text(run.compiled.plan, row.outcome)
+    if text == word or text.cut(':').1 == word { return row.outcome }
+  }
+
+  none
 }
 
 // Turns a table's rows into lines with aligned columns.
