@@ -1,0 +1,160 @@
+// A plain interpreter of nested workflows, written from the spec and NOTES.md. It walks the tree
+// again after each outcome, and shares no code with the compiler.
+
+pub type Task = step(Step) | sequence(List<Task>) | parallel(List<Task>) | alternatives(List<Task>)
+
+pub data Step { name: Text, is_irreversible: Bool, is_retried: Bool, stage: Stage = :fresh }
+pub type Stage = fresh | running | succeeded | failed | undoing | undone
+
+pub data Model {
+  task: Task,
+  wants_cancel: Bool = false,
+  is_canceled: Bool = false,
+  ending: Text? = none,
+}
+
+pub fn Task.steps(self) -> List<Step> {
+  match self {
+    :step(step) => [step]
+    :sequence(tasks) | :parallel(tasks) | :alternatives(tasks) =>
+      tasks.flat_map(task => task.steps())
+  }
+}
+
+pub fn Model.outcomes(self) -> List<Text> {
+  var outcomes = List<Text>()
+  for step in @task.steps() {
+    if step.stage == :running { outcomes.append(["{step.name}:ok", "{step.name}:fail"]) }
+    if step.stage == :undoing {
+      outcomes.append(["un_{step.name}:ok", "un_{step.name}:fail"])
+    }
+  }
+
+  if @ending is none { outcomes.push("cancel") }
+  outcomes
+}
+
+pub fn Model.has_irreversible(self, stage: Stage) -> Bool {
+  @task.steps().any(step => step.is_irreversible and step.stage == stage)
+}
+
+// Returns the names of the calls to make, and "refuse" if a cancel is refused.
+pub fn Model.hear(edit self, outcome: Str) -> List<Text> {
+  if outcome == "cancel" and not @task.is_lost() { @wants_cancel = true }
+  @task.record(outcome)
+
+  var calls = List<Text>()
+  if @wants_cancel and @has_irreversible(:succeeded) {
+    @wants_cancel = false
+    calls.push("refuse")
+  }
+
+  if @wants_cancel and @has_irreversible(:running) { return calls }
+  if @wants_cancel { @is_canceled = true }
+  if @is_canceled or @task.is_lost() {
+    if @task.unwind(edit calls) {
+      @ending = if @is_canceled { "canceled" } else { "failed" }
+    }
+  } else if @task.go_forward(edit calls) {
+    @ending = "completed"
+  }
+
+  calls
+}
+
+fn Task.record(edit self, outcome: Str) {
+  match edit self {
+    :step(step) => {
+      if outcome == "{step.name}:ok" or outcome == "un_{step.name}:fail" { step.stage = :succeeded }
+      if outcome == "{step.name}:fail" {
+        step.stage = if step.is_retried { :fresh } else { :failed }
+      }
+
+      if outcome == "un_{step.name}:ok" { step.stage = :undone }
+    }
+    :sequence(tasks) | :parallel(tasks) | :alternatives(tasks) => for edit task in tasks {
+      task.record(outcome)
+    }
+  }
+}
+
+fn Task.is_lost(self) -> Bool {
+  match self {
+    :step(step) => step.stage == :failed
+    :sequence(tasks) | :parallel(tasks) => tasks.any(task => task.is_lost())
+    :alternatives(tasks) => tasks.all(task => task.is_lost())
+  }
+}
+
+// Returns whether the task is complete.
+fn Task.go_forward(edit self, edit calls: List<Text>) -> Bool {
+  var is_complete = true
+  match edit self {
+    :step(step) => {
+      if step.stage == :fresh {
+        step.stage = :running
+        calls.push(step.name)
+      }
+
+      is_complete = step.stage == :succeeded
+    }
+    :sequence(tasks) => for edit task in tasks {
+      if not task.go_forward(edit calls) { return false }
+    }
+    :parallel(tasks) => for edit task in tasks {
+      if not task.go_forward(edit calls) { is_complete = false }
+    }
+    :alternatives(tasks) => for edit task in tasks {
+      if not task.is_lost() { return task.go_forward(edit calls) }
+      if not task.unwind(edit calls) { return false }
+    }
+  }
+
+  is_complete
+}
+
+// Returns whether nothing of the task is left.
+fn Task.unwind(edit self, edit calls: List<Text>) -> Bool {
+  var is_clear = true
+  match edit self {
+    :step(step) => {
+      if step.stage == :succeeded {
+        step.stage = :undoing
+        calls.push("un_{step.name}")
+      }
+
+      is_clear = step.stage is not :running | :undoing
+    }
+    :sequence(tasks) => for at in reverse 0..tasks.size {
+      if not tasks[at].unwind(edit calls) { return false }
+    }
+    :parallel(tasks) | :alternatives(tasks) => for edit task in tasks {
+      if not task.unwind(edit calls) { is_clear = false }
+    }
+  }
+
+  is_clear
+}
+
+// The spec's rule for refusing, decided by trying every run.
+pub fn can_fail_after_irreversible(task: Task) -> Bool {
+  var first = Model { task }
+  _ = first.hear("")
+  var seen = Set.of([first]), at = 0
+  while at < seen.size {
+    model = copy seen.key_at(at)
+    at += 1
+    if model.has_irreversible(:succeeded)
+        and model.task.steps().any(step => step.stage == :running and not step.is_retried) {
+      return true
+    }
+
+    for outcome in model.outcomes() {
+      var next = model
+      _ = next.hear(outcome)
+      seen.put(next)
+    }
+  }
+
+  false
+}
