@@ -1,5 +1,6 @@
 // What a running workflow does next, given one outcome. The table is a list of these answers.
 import ./plans { Plan }
+import ./rules { can_happen, standing }
 
 pub data State { phase: Phase, statuses: List<Status> }
 
@@ -30,13 +31,18 @@ pub data Move { actions: Actions, next: State }
 pub type Ending = completed | failed | canceled
 
 pub fn begin(plan: Plan) -> Move {
+  claim rules.is_sound_opening(plan, result.actions, result.next)
+
   var state = State { phase: :forward, statuses: List.filled(plan.entries.size, Status.idle) }
   state.schedule(plan.first_choice)
   dispatch(plan, state)
 }
 
-// The outcome has to be one of `state.possible_outcomes()`.
 pub fn advance(plan: Plan, state: State, outcome: Outcome) -> Move {
+  claim if state.statuses.size == plan.entries.size and can_happen(state, outcome) {
+    rules.is_sound_move(plan, state, outcome, result.actions, result.next)
+  }
+
   var next = state
   match outcome {
     :succeeded(step) => next.succeed(plan, step)
@@ -55,8 +61,22 @@ pub fn advance(plan: Plan, state: State, outcome: Outcome) -> Move {
 }
 
 pub fn State.possible_outcomes(self) -> List<Outcome> {
+  claim every outcome: Outcome { result.has(outcome) == can_happen(self, outcome) }
+
   var outcomes = List<Outcome>()
   for step, status in @statuses {
+    invariant every outcome in outcomes { can_happen(self, outcome) }
+    invariant outcomes.is_empty()
+      == every done in 0..step { standing(self, done) is :clear | :completed }
+    invariant every done in 0..step {
+      (if standing(self, done) == :running {
+        outcomes.has(:succeeded(done)) and outcomes.has(:failed(done))
+      })
+        and (if standing(self, done) == :undoing {
+          outcomes.has(:undone(done)) and outcomes.has(:undo_failed(done))
+        })
+    }
+
     match status {
       :running | :draining => outcomes.append([:succeeded(step), :failed(step)])
       :undoing => outcomes.append([:undone(step), :undo_failed(step)])
@@ -128,6 +148,8 @@ fn State.unwind(edit self) {
 }
 
 fn State.schedule(edit self, steps: [Size]) {
+  claim every step in 0..@statuses.size { standing(self, step) == standing(old self, step) }
+
   for step in steps {
     if @statuses[step] != :idle { panic("an alternative is only tried once") }
     @statuses[step] = :due
@@ -135,6 +157,8 @@ fn State.schedule(edit self, steps: [Size]) {
 }
 
 fn State.give_up(edit self, start: Size, end: Size) {
+  claim every step in 0..@statuses.size { standing(self, step) == standing(old self, step) }
+
   for step in start..end { @statuses[step] = given_up(@statuses[step]) }
 }
 
@@ -147,6 +171,16 @@ table given_up(status: Status) -> Status {
 
 // Makes every call that has nothing left to wait for.
 fn dispatch(plan: Plan, state: State) -> Move {
+  claim result.next.statuses.size == state.statuses.size
+  claim every step in 0..state.statuses.size {
+    rules.calls_fit(standing(state, step), result.actions, result.next, step)
+  }
+
+  claim every step in result.actions.undos { standing(state, step) == :completed }
+  claim if state.statuses.size == plan.entries.size {
+    rules.undoes_in_reverse(plan, result.actions, result.next)
+  }
+
   var next = state, starts = List<Size>(), undos = List<Size>()
   for step, status in state.statuses {
     if status == :due and can_start(plan, state, step) {
@@ -176,6 +210,12 @@ fn can_start(plan: Plan, state: State, step: Size) -> Bool {
 }
 
 fn can_undo(plan: Plan, state: State, step: Size) -> Bool {
+  claim if result {
+    every later in step + 1..state.statuses.size {
+      if plan.relation(step, later) == :sequence { standing(state, later) == :clear }
+    }
+  }
+
   for later in step + 1..state.statuses.size {
     if state.statuses[later] is not :idle | :due and plan.relation(step, later) != :parallel {
       return false

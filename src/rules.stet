@@ -1,0 +1,73 @@
+// The rules of unwinding, as the services see them. These are only used in claims.
+import ./machine { Actions, Outcome, State }
+import ./plans { Plan }
+
+// Where a step stands with its service, whatever the workflow means to do with it next. A step is
+// clear if it hasn't started, has failed or has been undone.
+pub type Standing = clear | running | completed | undoing
+
+pub spec fn standing(state: State, step: Int) -> Standing {
+  match state.statuses.get(step) {
+    some(:running | :draining) => :running
+    some(:completed | :owed) => :completed
+    some(:undoing) => :undoing
+    some(:idle | :due) | none => :clear
+  }
+}
+
+// Only a call that's in flight can be answered, and only a workflow that's going can be canceled.
+pub spec fn can_happen(state: State, outcome: Outcome) -> Bool {
+  match outcome {
+    :succeeded(step) | :failed(step) => standing(state, step) == :running
+    :undone(step) | :undo_failed(step) => standing(state, step) == :undoing
+    :cancel => any step in 0..state.statuses.size { standing(state, step) is :running | :undoing }
+  }
+}
+
+pub spec fn standing_after(state: State, outcome: Outcome, step: Int) -> Standing {
+  match outcome {
+    :succeeded(answered) | :undo_failed(answered) if answered == step => :completed
+    :failed(answered) | :undone(answered) if answered == step => :clear
+    else => standing(state, step)
+  }
+}
+
+// A step is only started if it's clear, and only undone if it's completed. Neither call is made
+// twice at once, and the next state remembers it.
+pub spec fn calls_fit(before: Standing, actions: Actions, next: State, step: Int) -> Bool {
+  match (actions.starts.count(each => each == step), actions.undos.count(each => each == step)) {
+    (0, 0) => standing(next, step) == before
+    (1, 0) => before == :clear and standing(next, step) == :running
+    (0, 1) => before == :completed and standing(next, step) == :undoing
+    else => false
+  }
+}
+
+// A step is only undone when every step after it in a sequence is clear.
+pub spec fn undoes_in_reverse(plan: Plan, actions: Actions, next: State) -> Bool {
+  every step in actions.undos {
+    every later in step + 1..plan.entries.size {
+      if plan.relation(step, later) == :sequence { standing(next, later) == :clear }
+    }
+  }
+}
+
+pub spec fn is_sound_opening(plan: Plan, actions: Actions, next: State) -> Bool {
+  next.statuses.size == plan.entries.size
+    and actions.undos.size == 0
+    and every step in 0..plan.entries.size { calls_fit(:clear, actions, next, step) }
+}
+
+pub spec fn is_sound_move(
+  plan: Plan,
+  state: State,
+  outcome: Outcome,
+  actions: Actions,
+  next: State,
+) -> Bool {
+  next.statuses.size == plan.entries.size
+    and undoes_in_reverse(plan, actions, next)
+    and every step in 0..plan.entries.size {
+      calls_fit(standing_after(state, outcome, step), actions, next, step)
+    }
+}
