@@ -1,6 +1,7 @@
 // The transition table: every state that a workflow can reach, with a row for each outcome.
 import ./machine { Actions, Move, Outcome, State }
 import ./plans { Plan }
+import ./rules
 import ./safety { SafePlan }
 
 pub type Table {
@@ -9,16 +10,56 @@ pub type Table {
   pub readonly states: List<State>,
   pub readonly rows: List<List<Row>>,  // There's one list for each state. An ending's is empty.
 }
+  claim @rows.size == @states.size and @opening.next < @states.size
+  claim rules.is_sound_opening(@plan, @opening.actions, @states[@opening.next])
+  claim every state in @states { state.statuses.size == @plan.entries.size }
+  claim every at in 0..@states.size { are_sound(@plan, @states[at], @rows[at], @states) }
+  claim every at in 0..@states.size { are_complete(@states[at], @rows[at]) }
 
 pub data Row { outcome: Outcome, transition: Transition }
 pub data Transition { actions: Actions, next: Size }
 
+// Each row is for an outcome that can happen, keeps the rules, and leads to one of the states.
+pub spec fn are_sound(plan: Plan, state: State, rows: [Row], states: [State]) -> Bool {
+  every row in rows {
+    rules.can_happen(state, row.outcome)
+      and row.transition.next < states.size
+      and rules.is_sound_move(
+        plan,
+        state,
+        row.outcome,
+        row.transition.actions,
+        states[row.transition.next],
+      )
+  }
+}
+
+// Every outcome that can happen has a row.
+pub spec fn are_complete(state: State, rows: [Row]) -> Bool {
+  every outcome: Outcome {
+    if rules.can_happen(state, outcome) {
+      any row in rows { row.outcome == outcome }
+    }
+  }
+}
+
 // States are numbered breadth first, in the order that they're found.
 pub fn compile(safe: SafePlan) -> Table {
+  claim result.plan == safe.plan
+
   plan = safe.plan
   var states = Set<State>(), rows = List<List<Row>>()
   opening = link(edit states, machine.begin(plan))
   while rows.size < states.size {
+    invariant rows.size <= states.size and opening.next < states.size
+    invariant rules.is_sound_opening(plan, opening.actions, states.keys()[opening.next])
+    invariant every known in states.keys() { known.statuses.size == plan.entries.size }
+    invariant every at in 0..rows.size {
+      are_sound(plan, states.keys()[at], rows[at], states.keys())
+    }
+
+    invariant every at in 0..rows.size { are_complete(states.keys()[at], rows[at]) }
+
     state = copy states.key_at(rows.size)
     rows.push(rows_for(plan, state, edit states))
   }
@@ -27,6 +68,13 @@ pub fn compile(safe: SafePlan) -> Table {
 }
 
 fn rows_for(plan: Plan, state: State, edit states: Set<State>) -> List<Row> {
+  proved require state.statuses.size == plan.entries.size
+  proved require every known in states.keys() { known.statuses.size == plan.entries.size }
+  claim every known in states.keys() { known.statuses.size == plan.entries.size }
+  claim (old states).keys().is_prefix_of(states.keys())
+  claim are_sound(plan, state, result, states.keys())
+  claim are_complete(state, result)
+
   outcomes = state.possible_outcomes()
 
   // These would be bugs in the compiler. Since every state is visited, a table that's printed is
@@ -35,7 +83,12 @@ fn rows_for(plan: Plan, state: State, edit states: Set<State>) -> List<Row> {
   if state.gives_up_irreversible(plan) { panic("a state has given up an irreversible step") }
 
   var rows = List<Row>()
-  for outcome in outcomes {
+  for at, outcome in outcomes {
+    invariant every known in states.keys() { known.statuses.size == plan.entries.size }
+    invariant (old states).keys().is_prefix_of(states.keys())
+    invariant are_sound(plan, state, rows, states.keys())
+    invariant rows.size == at and every done in 0..at { rows[done].outcome == outcomes[done] }
+
     rows.push(Row { outcome, transition: link(edit states, machine.advance(plan, state, outcome)) })
   }
 
@@ -44,6 +97,11 @@ fn rows_for(plan: Plan, state: State, edit states: Set<State>) -> List<Row> {
 
 // Replaces the move's next state with its number, and adds that state if it's new.
 fn link(edit states: Set<State>, take move: Move) -> Transition {
+  claim states.keys() == (old states).keys()
+    or states.keys() == (old states).keys() + [(old move).next]
+  claim result.next < states.size and states.keys()[result.next] == (old move).next
+  claim result.actions == (old move).actions
+
   if states.position(move.next) is some(next) { return Transition { actions: move.actions, next } }
   states.put(move.next)
   Transition { actions: move.actions, next: states.size - 1 }
