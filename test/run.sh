@@ -22,6 +22,16 @@ echo 'step book undo unbook' > one.flow
 expect_exit 0 "$PROGRAM" check one.flow
 expect_text out accepted
 
+expect_exit 0 "$PROGRAM" table - < one.flow
+expect_text out 'undo book with unbook'
+
+expect_exit 0 "$PROGRAM" trace one.flow cancel book:ok unbook:ok
+expect_text out 'has ended as canceled'
+
+printf 'step pay irreversible\nstep book undo unbook\n' > late.flow
+expect_exit 1 "$PROGRAM" table late.flow
+expect_text err 'late.flow:2: refused: book can fail for good'
+
 expect_exit 2 "$PROGRAM" check missing
 expect_text err 'no such file or folder'
 

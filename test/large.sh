@@ -1,0 +1,25 @@
+#!/bin/sh
+# Runs long, wide and deep workflows through the built program, $PROGRAM.
+set -eu
+
+# Prints the lines of $1 steps, which are named s1, s2 and so on.
+steps() { seq "$1" | sed 's/.*/step s& undo un_s&/'; }
+
+expect_equal() {
+  [ "$1" = "$2" ] || { echo "expected '$2', but got '$1'"; exit 1; }
+}
+
+# The last of 3,000 steps fails, and the others are undone from the end.
+steps 3000 > long.flow
+"$PROGRAM" trace long.flow $(seq -f 's%g:ok' 2999) s3000:fail $(seq -f 'un_s%g:ok' 2999 -1 1) > out
+expect_equal "$(tail -n 1 out)" 'The workflow has ended as failed.'
+
+# Going forward, each of ten branches is running or done. Unwinding, each is running, being undone
+# or clear. A cancel reaches all of those mixes, and a failure all that have a clear branch.
+{ echo 'parallel {'; steps 10; echo '}'; } > wide.flow
+"$PROGRAM" table wide.flow > out
+expect_equal "$(tail -n 1 out | cut -d ' ' -f 1)" $(((1024 - 1) + (59049 - 1) + (59049 - 1024 - 1)))
+
+{ seq 999 | sed 's/.*/sequence {/'; steps 1; seq 999 | sed 's/.*/}/'; } > deep.flow
+"$PROGRAM" trace deep.flow ok > out
+expect_equal "$(tail -n 1 out)" 'The workflow has ended as completed.'
