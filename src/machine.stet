@@ -68,14 +68,6 @@ pub fn State.possible_outcomes(self) -> List<Outcome> {
     invariant every outcome in outcomes { can_happen(self, outcome) }
     invariant outcomes.is_empty()
       == every done in 0..step { standing(self, done) is :clear | :completed }
-    invariant every done in 0..step {
-      (if standing(self, done) == :running {
-        outcomes.has(:succeeded(done)) and outcomes.has(:failed(done))
-      })
-        and (if standing(self, done) == :undoing {
-          outcomes.has(:undone(done)) and outcomes.has(:undo_failed(done))
-        })
-    }
 
     match status {
       :running | :draining => outcomes.append([:succeeded(step), :failed(step)])

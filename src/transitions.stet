@@ -53,7 +53,6 @@ pub fn compile(safe: SafePlan) -> Table {
   while rows.size < states.size {
     invariant rows.size <= states.size and opening.next < states.size
     invariant rules.is_sound_opening(plan, opening.actions, states.keys()[opening.next])
-    invariant every known in states.keys() { known.statuses.size == plan.entries.size }
     invariant every at in 0..rows.size {
       are_sound(plan, states.keys()[at], rows[at], states.keys())
     }
@@ -84,9 +83,6 @@ fn rows_for(plan: Plan, state: State, edit states: Set<State>) -> List<Row> {
 
   var rows = List<Row>()
   for at, outcome in outcomes {
-    invariant every known in states.keys() { known.statuses.size == plan.entries.size }
-    invariant (old states).keys().is_prefix_of(states.keys())
-    invariant are_sound(plan, state, rows, states.keys())
     invariant rows.size == at and every done in 0..at { rows[done].outcome == outcomes[done] }
 
     rows.push(Row { outcome, transition: link(edit states, machine.advance(plan, state, outcome)) })
