@@ -21,5 +21,6 @@
 - When a group is unwound, each of its parallel branches is undone as soon as it has stopped, without waiting for the others. The steps before the group wait for all of them.
 - A `retry` step that fails after it has been given up isn't started again.
 - Names are ASCII letters, digits, `_`, `-` and `.`, begin with a letter, and aren't keywords. No two steps or undo actions share one.
-- A group can't be empty, and nesting is limited to 1,000 levels.
+- A group can't be empty.
+- Nesting is limited to 1,000 levels, and the top level is the first. So a step can be inside 999 groups, and one inside 1,000 is a mistake.
 - An alternative after one that can't fail gets a warning. It's left out of the table, and isn't a reason to refuse the workflow.

@@ -38,7 +38,7 @@ const name_bytes = ascii_set_where(c => c.is_letter() or c.is_digit() or c is '_
 type Parser { input: scan.Scanner, lines: scan.LineIndex, line_by_name: Map<Text, Int> = Map() }
 
 fn Parser.node(edit self) -> Node {
-  max_depth 1000
+  max_depth 1000  // The step itself is a level, so it can be inside 999 groups.
 
   (start, word) = @word()
   if word == "step" { return :step(@step(@lines.line_at(start))) }

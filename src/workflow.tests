@@ -31,6 +31,18 @@ test mistake_in {
   "step a undo b\r\nstep c irreversible\r\n" => "none"
 }
 
+test "a step can be inside 999 groups, but not 1,000" {
+  opening = each("sequence \{\n", "parallel \{\n", "alternatives \{\n")
+  expect mistake_in("{opening.repeat(999)}step a undo b{"}".repeat(999)}") == "none"
+  expect mistake_in("{opening.repeat(1000)}step a undo b{"}".repeat(1000)}")
+    == "1001:1 groups are nested too deeply"
+}
+
+test "groups side by side don't count toward the limit on nesting" {
+  groups: List<Text> = List.filled_by(1001, i => "sequence \{ step s{i} irreversible }")
+  expect parse(groups.join("\n")).size == 1001
+}
+
 test "nesting that would overflow the stack is a mistake" {
   expect mistake_in("sequence\{".repeat(100_000)).ends_with("groups are nested too deeply")
 }

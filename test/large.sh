@@ -20,6 +20,14 @@ expect_equal "$(tail -n 1 out)" 'The workflow has ended as failed.'
 "$PROGRAM" table wide.flow > out
 expect_equal "$(tail -n 1 out | cut -d ' ' -f 1)" $(((1024 - 1) + (59049 - 1) + (59049 - 1024 - 1)))
 
-{ seq 999 | sed 's/.*/sequence {/'; steps 1; seq 999 | sed 's/.*/}/'; } > deep.flow
+# Prints a step inside $1 groups.
+nested() { seq "$1" | sed 's/.*/sequence {/'; steps 1; seq "$1" | sed 's/.*/}/'; }
+
+nested 999 > deep.flow
 "$PROGRAM" trace deep.flow ok > out
 expect_equal "$(tail -n 1 out)" 'The workflow has ended as completed.'
+
+nested 1000 > deep.flow
+code=0
+"$PROGRAM" check deep.flow 2> err || code=$?
+expect_equal "$code $(cat err)" '1 deep.flow:1001:1: groups are nested too deeply'
