@@ -1,6 +1,7 @@
 // Compares the printed table with the model, along every path.
 import random
 import ./helpers { plan_of }
+import ./machine
 import ./model { Model, Task }
 import ./safety
 import ./transitions
@@ -11,11 +12,15 @@ fn printed_rows(compiled: Table) -> Map<Text, List<PrintedRow>> {
   var rows = Map<Text, List<PrintedRow>>()
   each_table_line(compiled, line => {
     words = line.words().list()
-    calls: List<Text> = words[4..].join(" ").split(',').filter_map(action => call_in(action.trim()))
+    calls = calls_in(words[4..].join(" "))
     rows.get_or_insert(words[0], []).push(PrintedRow { outcome: words[2], next: words[3], calls })
   })
 
   rows
+}
+
+fn calls_in(actions: Str) -> List<Text> {
+  actions.split(',').filter_map(action => call_in(action.trim()))
 }
 
 fn call_in(action: Str) -> Text? {
@@ -119,4 +124,78 @@ test "larger workflows agree with the model" (seed: u64) {
   size = 4 + rng.below(3)
   pivot = rng.below(2 * size)
   _ = compare_with_model(random_task(edit rng, 0, size, pivot))
+}
+
+// Makes any mix of steps and groups, including groups of one member.
+fn ragged_task(edit rng: random.Rng, start: Int, end: Int) -> Task {
+  if end - start == 1 and rng.below(4) > 0 {
+    return :step(model.Step {
+      name: "s{start}",
+      is_irreversible: rng.below(12) == 0 and start > 5,
+      is_retried: rng.below(6) == 0,
+    })
+  }
+
+  var tasks = List<Task>(), at = start
+  while at < end {
+    size = 1 + rng.below(min(end - at, 1 + (end - start) * 2 / 3))
+    tasks.push(ragged_task(edit rng, at, at + size))
+    at += size
+  }
+
+  group(rng.below(3), tasks)
+}
+
+fn with_retries(task: Task, names: [Text]) -> Task {
+  match task {
+    :step(step) => :step(model.Step { ..step, is_retried: step.is_retried or names.has(step.name) })
+    :sequence(tasks) => :sequence(tasks.map(inner => with_retries(inner, names)))
+    :parallel(tasks) => :parallel(tasks.map(inner => with_retries(inner, names)))
+    :alternatives(tasks) => :alternatives(tasks.map(inner => with_retries(inner, names)))
+  }
+}
+
+// Does what README.md advises after a refusal, and marks the steps at fault as retried.
+fn mended(task: Task) -> Task {
+  plan = plan_of(short_form(task))
+  _ = safety.accept(plan) catch refusal {
+    return with_retries(task, refusal.hazards.map(found => plan.entries[found.fallible].step.name))
+  }
+
+  task
+}
+
+// Takes one random path to an ending, in both the machine and the model.
+fn compare_one_run(edit rng: random.Rng, task: Task, plan: Plan) {
+  odds_of_trouble = 2 + rng.below(20)
+  var current = Model { task }, move = machine.begin(plan), cause: Outcome? = none, word: Text = ""
+  loop {
+    expect calls_in(actions_text(plan, move.actions, cause)).sorted() == current.hear(word).sorted()
+    expect move.next.ending().map(ending => "{ending.name}") == current.ending
+
+    outcomes = move.next.possible_outcomes()
+    expect outcomes.map(outcome => outcome_text(plan, outcome)) == current.outcomes()
+    if outcomes.is_empty() { return }
+
+    // Each call in flight has a success and then a failure, and the cancel comes last.
+    success = 2 * rng.below(outcomes.size / 2)
+    outcome = if rng.below(4 * odds_of_trouble) == 0 {
+      Outcome.cancel
+    } else {
+      outcomes[success + Int(rng.below(odds_of_trouble) == 0)]
+    }
+
+    word = outcome_text(plan, outcome)
+    cause = outcome
+    move = machine.advance(plan, move.next, outcome)
+  }
+}
+
+// Their tables would be too large to build, so this asks the machine for just the rows on a path.
+test "workflows of up to 40 steps agree with the model along random paths" (seed: u64) {
+  set_time_limit(120s)
+  var rng = random.new(seed)
+  task = mended(ragged_task(edit rng, 0, 7 + rng.below(34)))
+  safe = safety.accept(plan_of(short_form(task)))
+  for _ in 0..5 { compare_one_run(edit rng, task, safe.plan) }
 }

@@ -1,3 +1,5 @@
+import random
+
 test "steps and groups are read in order" {
   text = """
     step open undo close  # A comment runs to the end of its line.
@@ -8,6 +10,51 @@ test "steps and groups are read in order" {
   open = Step { name: "open", undo: "close", is_retried: false, line: 1 }
   pay = Step { name: "pay.v2", undo: none, is_retried: true, line: 3 }
   expect parse(text) == [:step(open), :group(:alternatives, [:group(:parallel, [:step(pay)])])]
+}
+
+// Writes a random workflow, with random spacing and comments between its words.
+type Author { rng: random.Rng, text: Text = "", line: Int = 1, steps: Int = 0 }
+
+fn Author.write(edit self, word: Str) {
+  gap = [" ", "\t", "\n", "\r\n", " # step x retry }\n"][@rng.below(5)]
+  @text.add("{word}{gap}")
+  @line += gap.count("\n")
+}
+
+fn Author.members(edit self, depth: Int) -> Members {
+  var nodes = List<Node>()
+  for _ in 0..=@rng.below(4) {
+    nodes.push(if @rng.below(5) < depth { @group(depth) } else { :step(@step()) })
+  }
+
+  nodes
+}
+
+fn Author.group(edit self, depth: Int) -> Node {
+  kind = Kind.all[@rng.below(3)]
+  @write(kind.name)
+  @write("\{")
+  members = @members(depth - 1)
+  @write("}")
+  :group(kind, members)
+}
+
+// The names begin with keywords, so that they can be mistaken for them.
+fn Author.step(edit self) -> Step {
+  @steps += 1
+  undo: Text? = if @rng.below(2) == 0 { "retry-{@steps}" } else { none }
+  step = Step { name: "step.{@steps}", undo, is_retried: @rng.below(2) == 0, line: @line }
+  @write("step")
+  @write(step.name)
+  @write(if undo is some(action) { "undo {action}" } else { "irreversible" })
+  if step.is_retried { @write("retry") }
+  step
+}
+
+test "a workflow is read as it was written" (seed: u64) {
+  var author = Author { rng: random.new(seed) }
+  written = author.members(4)
+  expect parse(author.text) == written
 }
 
 fn mistake_in(text: Str) -> Text {
