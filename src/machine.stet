@@ -202,9 +202,9 @@ fn can_start(plan: Plan, state: State, step: Size) -> Bool {
 }
 
 fn can_undo(plan: Plan, state: State, step: Size) -> Bool {
-  claim if result {
+  claim if result and state.statuses.size == plan.entries.size {
     every later in step + 1..state.statuses.size {
-      if plan.relation(step, later) == :sequence { standing(state, later) == :clear }
+      if plan.written_relation(step, later) == :sequence { standing(state, later) == :clear }
     }
   }
 

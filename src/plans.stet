@@ -1,12 +1,18 @@
 // A workflow as a flat list of steps, numbered in the order that they're written. All that the rest
 // of the compiler needs of the nesting is how two steps are related, and what a failure gives up.
+part proofs/flattening
+
+import ./nesting { Shape, shape_of, shape_of_first }
 import ./workflow { Kind, Members, Node, Step }
 
-pub data Plan {
-  entries: List<Entry> = [],
-  first_choice: List<Size> = [],  // These steps run if nothing fails.
-  unreachable: List<Step> = [],   // These can never run, so they have no entries.
+pub type Plan {
+  pub readonly entries: List<Entry>,
+  pub readonly first_choice: List<Size>,  // These steps run if nothing fails.
+  pub readonly unreachable: List<Step>,   // These can never run, so they have no entries.
+  pub readonly shape: ProofOnly<Shape>,   // This is the nesting that it was made from.
 }
+  claim is_flat_form(@entries, @shape, 0, :sequence)
+  claim @first_choice == nesting.first_choice(@shape, 0)
 
 pub data Entry {
   step: Step,
@@ -16,7 +22,7 @@ pub data Entry {
 
 pub data Group { kind: Kind, steps: Span }
 
-// When a step fails for good, the alternative that it's in is given up for the next one.
+// When a step fails for good, the alternatives up to its own are given up for the next one.
 pub data Fallback { abandoned: Span, first_choice: List<Size> }
 
 pub data Span { start: Size, end: Size }
@@ -25,17 +31,76 @@ pub fn Span.has(self, index: Int) -> Bool { @start <= index < @end }
 
 // Returns the kind of the innermost group that holds both steps. The top level is a sequence.
 pub fn Plan.relation(self, one: Int, other: Int) -> Kind {
+  claim if 0 <= other < @entries.size and one != other { result == @written_relation(one, other) }
+
   @entries[one].groups.first_where(group => group.steps.has(other))?.kind else :sequence
 }
 
-pub fn flatten(top_level: Members) -> Plan {
-  var plan = Plan {}
-  first_choice = plan.add_all(top_level)
-  Plan { ..plan, first_choice }
+pub spec fn Plan.written_relation(self, one: Int, other: Int) -> Kind {
+  nesting.relation(@shape, 0, one, other)
 }
 
+// Whether the entries from `start` on have the shape's steps, relations and fallbacks. Two steps
+// that share none of their groups are in one of kind `around`, which is still being added.
+pub spec fn is_flat_form(entries: [Entry], shape: Shape, start: Int, around: Kind?) -> Bool {
+  opaque
+
+  start >= 0 and entries.size == start + nesting.size(shape) and every at in start..entries.size {
+    entries[at].step == nesting.step_at(shape, start, at)
+      and has_relations(entries[at].groups, shape, start, at, around)
+      and has_fallback(entries[at].fallback, nesting.handover(shape, start, at))
+  }
+}
+
+pub spec fn has_relations(
+  groups: [Group],
+  shape: Shape,
+  start: Int,
+  at: Int,
+  around: Kind?,
+) -> Bool {
+  end = start + nesting.size(shape)
+  (every group in groups { start <= group.steps.start and group.steps.end <= end })
+    and every other in start..end {
+      other == at
+        or (innermost(groups, other) else around) == nesting.relation(shape, start, at, other)
+    }
+}
+
+pub spec fn innermost(groups: [Group], other: Int) -> Kind? {
+  groups.first_where(group => group.steps.start <= other < group.steps.end)?.kind
+}
+
+pub spec fn has_fallback(fallback: Fallback?, handover: nesting.Handover?) -> Bool {
+  some(written) = handover else return fallback is none
+  fallback is some(flat)
+    and flat.abandoned.start == written.start
+    and flat.abandoned.end == written.end
+    and flat.first_choice == nesting.first_choice(written.next, written.end)
+}
+
+pub fn flatten(top_level: Members) -> Plan {
+  claim result.shape == shape_of(:group(:sequence, top_level))
+
+  var draft = Draft {}
+  first_choice = draft.add_all(proof_only(:sequence), top_level)
+  Draft { entries, unreachable } = take draft
+  Plan {
+    entries,
+    first_choice,
+    unreachable,
+    shape: proof_only(shape_of_first(:sequence, top_level, top_level.size)),
+  }
+}
+
+type Draft { entries: List<Entry> = [], unreachable: List<Step> = [] }
+
 // Each of the `add` methods returns the new steps that run if none of them fails.
-fn Plan.add(edit self, node: Node) -> List<Size> {
+fn Draft.add(edit self, node: Node) -> List<Size> {
+  claim (old @entries).is_prefix_of(@entries)
+  claim is_flat_form(@entries, shape_of(node), (old @entries).size, none)
+  claim result == nesting.first_choice(shape_of(node), (old @entries).size)
+
   start = @entries.size
   match node {
     :step(step) => {
@@ -44,48 +109,109 @@ fn Plan.add(edit self, node: Node) -> List<Size> {
     }
     :group(kind, members) => {
       first_choice = match kind {
-        :sequence | :parallel => @add_all(members)
+        :sequence | :parallel => @add_all(proof_only(kind), members)
         :alternatives => @add_alternatives(members)
       }
 
       group = Group { kind, steps: Span { start, end: @entries.size } }
-      for edit entry in @entries[start..] { entry.groups.push(group) }
+      spec before = @entries
+      enclose(edit @entries, group)
+      proof closing_a_group(before, @entries, shape_of(node), group)
       first_choice
     }
   }
 }
 
-fn Plan.add_all(edit self, members: [Node]) -> List<Size> {
-  var first_choice = List<Size>()
-  for member in members { first_choice.append(@add(member)) }
-  first_choice
+fn enclose(edit entries: List<Entry>, group: Group) {
+  claim is_enclosed(old entries, entries, group)
+
+  for edit entry in entries[group.steps.start..] { entry.groups.push(group) }
 }
 
-fn Plan.add_alternatives(edit self, members: Members) -> List<Size> {
-  var start = @entries.size
-  first_choice = @add(members[0])
-  for member in members[1..] {
-    abandoned = Span { start, end: @entries.size }
-    if not @entries[start..].any(entry => entry.fails_outward()) {
-      @leave_out(member)
-      continue
+fn Draft.add_all(edit self, kind: ProofOnly<Kind>, members: Members) -> List<Size> {
+  proved require kind != :alternatives
+  spec start = (old @entries).size
+  claim (old @entries).is_prefix_of(@entries)
+  claim is_flat_form(@entries, shape_of_first(kind, members, members.size), start, kind)
+  claim result == nesting.first_choice(shape_of_first(kind, members, members.size), start)
+
+  var first_choice = List<Size>()
+  for at, member in members {
+    invariant (old @entries).is_prefix_of(@entries)
+    invariant if at == 0 { @entries.size == start and first_choice.size == 0 }
+    invariant if at > 0 {
+      is_flat_form(@entries, shape_of_first(kind, members, at), start, kind)
     }
 
-    fallback = Fallback { abandoned, first_choice: @add(member) }
-    for edit entry in @entries[start..abandoned.end] {
-      if entry.fails_outward() { entry.fallback = fallback }
+    invariant if at > 0 {
+      first_choice == nesting.first_choice(shape_of_first(kind, members, at), start)
     }
 
-    start = abandoned.end
+    spec before = @entries
+    first_choice.append(@add(member))
+    proof if at == 0 {
+      opening_a_group(@entries, shape_of(member), start, kind)
+    } else {
+      so_far = shape_of_first(kind, members, at)
+      adding_a_member(before, @entries, kind, so_far, shape_of(member), start)
+    }
   }
 
   first_choice
 }
 
+fn Draft.add_alternatives(edit self, members: Members) -> List<Size> {
+  spec whole = shape_of_first(:alternatives, members, members.size)
+  claim (old @entries).is_prefix_of(@entries)
+  claim is_flat_form(@entries, whole, (old @entries).size, :alternatives)
+  claim result == nesting.first_choice(whole, (old @entries).size)
+
+  start = @entries.size
+  var latest = start  // The failures of the alternatives before this one are already covered.
+  first_choice = @add(members[0])
+  proof opening_a_group(@entries, shape_of(members[0]), start, :alternatives)
+  for at in 1..members.size {
+    spec so_far = shape_of_first(:alternatives, members, at)
+
+    invariant (old @entries).is_prefix_of(@entries) and start <= latest <= @entries.size
+    invariant is_flat_form(@entries, so_far, start, :alternatives)
+    invariant first_choice == nesting.first_choice(so_far, start)
+    invariant every covered in start..latest { not @entries[covered].fails_outward() }
+
+    abandoned = Span { start, end: @entries.size }
+    proof failing_outward(@entries, so_far, start)
+    if not @entries[latest..].any(entry => entry.fails_outward()) {
+      @leave_out(members[at])
+      continue
+    }
+
+    spec before = @entries
+    fallback = Fallback { abandoned, first_choice: @add(members[at]) }
+    spec added = @entries
+    cover(edit @entries, latest, fallback)
+    proof adding_an_alternative(before, added, @entries, so_far, shape_of(members[at]), fallback)
+    latest = abandoned.end
+  }
+
+  first_choice
+}
+
+fn cover(edit entries: List<Entry>, latest: Size, fallback: Fallback) {
+  proved require fallback.abandoned.start <= latest <= entries.size
+  proved require every at in fallback.abandoned.start..latest { not entries[at].fails_outward() }
+  claim is_covered(old entries, entries, fallback)
+
+  for edit entry in entries[latest..fallback.abandoned.end] {
+    if entry.fails_outward() { entry.fallback = fallback }
+  }
+}
+
 // Whether the step can fail for good, with no alternative so far to take over.
 fn Entry.fails_outward(self) -> Bool { @step.can_fail_for_good() and @fallback is none }
 
-fn Plan.leave_out(edit self, node: Node) {
+fn Draft.leave_out(edit self, node: Node) {
+  claim @entries == old @entries
+
   match node {
     :step(step) => @unreachable.push(step)
     :group(_, members) => for member in members { @leave_out(member) }

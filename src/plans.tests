@@ -23,6 +23,11 @@ test "a failure goes to the nearest alternative that's left" {
     == [none, falls_back(1, 4, [4, 5]), falls_back(2, 3, [3]), falls_back(1, 4, [4, 5]), none, none]
 }
 
+test "a failure gives up the alternatives so far, and the next one starts" {
+  expect plan_of("alt( a b c )").entries.map(entry => entry.fallback)
+    == [falls_back(0, 1, [1]), falls_back(0, 2, [2]), none]
+}
+
 fn unreachable_in(short: Str) -> Text {
   plan_of(short).unreachable.map(step => step.name).join(" ")
 }

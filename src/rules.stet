@@ -47,7 +47,7 @@ pub spec fn calls_fit(before: Standing, actions: Actions, next: State, step: Int
 pub spec fn undoes_in_reverse(plan: Plan, actions: Actions, next: State) -> Bool {
   every step in actions.undos {
     every later in step + 1..plan.entries.size {
-      if plan.relation(step, later) == :sequence { standing(next, later) == :clear }
+      if plan.written_relation(step, later) == :sequence { standing(next, later) == :clear }
     }
   }
 }

@@ -45,7 +45,7 @@ pub fn Trace.follow(edit self, outcome: Outcome) -> Bool {
   claim if result {
     every step in @rows[@rows.size - 1].transition.actions.undos {
       every later in step + 1..@compiled.plan.entries.size {
-        if @compiled.plan.relation(step, later) == :sequence {
+        if @compiled.plan.written_relation(step, later) == :sequence {
           starts_sent(@compiled, @rows, later) == failures(@rows, later) + undos_done(@rows, later)
         }
       }
