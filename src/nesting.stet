@@ -1,5 +1,7 @@
 // What the nesting that the author wrote means. This is only used in claims, where it's the
 // standard that a flat plan is held to.
+part proofs/shapes
+
 import ./workflow { Kind, Node, Step }
 
 // A workflow without the alternatives that can never be tried. A group is read as a pair of its
@@ -81,16 +83,4 @@ pub spec fn handover(shape: Shape, start: Int, failed: Int) -> Handover? {
   if handover(earlier, start, failed) is some(nearer) { return nearer }
   if kind != :alternatives or step_at(earlier, start, failed).is_retried { return none }
   Handover { start, end: middle, next: later }
-}
-
-// A shape can fail exactly when one of its steps can, with no alternative to hand over to.
-pub proof fn fails_by_a_step(shape: Shape, start: Int) {
-  claim can_fail(shape) == any index in start..start + size(shape) {
-    not step_at(shape, start, index).is_retried and handover(shape, start, index) is none
-  }
-
-  if shape is :pair(_, earlier, later) {
-    fails_by_a_step(earlier, start)
-    fails_by_a_step(later, start + size(earlier))
-  }
 }

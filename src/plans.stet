@@ -1,6 +1,6 @@
 // A workflow as a flat list of steps, numbered in the order that they're written. All that the rest
 // of the compiler needs of the nesting is how two steps are related, and what a failure gives up.
-part proofs/flattening
+part proofs/flattening, proofs/layout
 
 import ./nesting { Shape, shape_of, shape_of_first }
 import ./workflow { Kind, Members, Node, Step }
@@ -37,6 +37,8 @@ pub fn Plan.relation(self, one: Int, other: Int) -> Kind {
 }
 
 pub spec fn Plan.written_relation(self, one: Int, other: Int) -> Kind {
+  opaque
+
   nesting.relation(@shape, 0, one, other)
 }
 
