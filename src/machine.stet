@@ -1,6 +1,8 @@
 // What a running workflow does next, given one outcome. The table is a list of these answers.
 import ./plans { Plan }
+import ./consistency { is_consistent, revives_nothing }
 import ./rules { can_happen, standing }
+import ./safety { has_hazard }
 
 pub data State { phase: Phase, statuses: List<Status> }
 
@@ -32,27 +34,25 @@ pub type Ending = completed | failed | canceled
 
 pub fn begin(plan: Plan) -> Move {
   claim rules.is_sound_opening(plan, result.actions, result.next)
+  claim is_consistent(plan, result.next) and not rules.is_stuck(result.next)
+  claim never panics
 
+  proof plans.first_choice_is_one_path(plan)
   var state = State { phase: :forward, statuses: List.filled(plan.entries.size, Status.idle) }
   state.schedule(plan.first_choice)
+  proof consistency.beginning(plan, state)
   dispatch(plan, state)
 }
 
 pub fn advance(plan: Plan, state: State, outcome: Outcome) -> Move {
-  claim if state.statuses.size == plan.entries.size and can_happen(state, outcome) {
-    rules.is_sound_move(plan, state, outcome, result.actions, result.next)
-  }
+  proved require not has_hazard(plan), is_consistent(plan, state), can_happen(state, outcome)
+  claim rules.is_sound_move(plan, state, outcome, result.actions, result.next)
+  claim is_consistent(plan, result.next) and not rules.is_stuck(result.next)
+  claim never panics
 
   var next = state
-  match outcome {
-    :succeeded(step) => next.succeed(plan, step)
-    :failed(step) => next.record_failure(plan, step)
-    :undone(step) => next.statuses[step] = :idle
-    :undo_failed(step) => next.statuses[step] = :owed
-    :cancel => if next.phase == :forward { next.phase = :cancel_pending }
-  }
-
-  if next.phase == :cancel_pending and not next.is_running_irreversible(plan) { next.unwind() }
+  next.record(plan, outcome)
+  next.decide_cancel(plan)
 
   var move = dispatch(plan, next)
   move.actions.refuses_cancel =
@@ -89,14 +89,48 @@ pub fn State.ending(self) -> Ending? {
   }
 }
 
-pub fn State.gives_up_irreversible(self, plan: Plan) -> Bool {
-  for step, status in @statuses {
-    if status is :draining | :owed | :undoing and plan.entries[step].step.is_irreversible() {
-      return true
-    }
+fn State.record(edit self, plan: Plan, outcome: Outcome) {
+  proved require not has_hazard(plan), is_consistent(plan, self), can_happen(self, outcome)
+  claim is_consistent(plan, self) and revives_nothing(plan, old self, self)
+  claim every step in 0..@statuses.size {
+    standing(self, step) == rules.standing_after(old self, outcome, step)
   }
 
-  false
+  claim never panics
+
+  match outcome {
+    :succeeded(step) => {
+      @succeed(plan, step)
+      proof consistency.answering(plan, old self, self, step)
+    }
+    :failed(step) => @record_failure(plan, step)
+    :undone(step) => {
+      @statuses[step] = :idle
+      proof consistency.answering(plan, old self, self, step)
+    }
+    :undo_failed(step) => {
+      @statuses[step] = :owed
+      proof consistency.answering(plan, old self, self, step)
+    }
+    :cancel => if @phase == :forward {
+      @phase = :cancel_pending
+      proof consistency.asking_to_cancel(plan, old self, self)
+    }
+  }
+}
+
+// A pending cancel goes ahead once no irreversible step is in flight.
+fn State.decide_cancel(edit self, plan: Plan) {
+  proved require is_consistent(plan, self)
+  claim is_consistent(plan, self) and revives_nothing(plan, old self, self)
+  claim every step in 0..@statuses.size { standing(self, step) == standing(old self, step) }
+  claim if @phase == :cancel_pending { @statuses.has(:running) }
+  claim never panics
+
+  if @phase == :cancel_pending and not @is_running_irreversible(plan) {
+    @unwind()
+    proof consistency.unwinding(plan, old self, self)
+  }
 }
 
 fn State.succeed(edit self, plan: Plan, step: Size) {
@@ -110,19 +144,34 @@ fn State.succeed(edit self, plan: Plan, step: Size) {
 }
 
 fn State.record_failure(edit self, plan: Plan, step: Size) {
+  proved require not has_hazard(plan), is_consistent(plan, self), standing(self, step) == :running
+  claim is_consistent(plan, self) and revives_nothing(plan, old self, self)
+  claim every other in 0..@statuses.size {
+    standing(self, other) == rules.standing_after(old self, :failed(step), other)
+  }
+
+  claim never panics
+
   entry = plan.entries[step]
   if @statuses[step] == :draining {
     @statuses[step] = :idle
+    proof consistency.answering(plan, old self, self, step)
   } else if entry.step.is_retried {
     @statuses[step] = :due
-  } else {
+    proof consistency.answering(plan, old self, self, step)
+  } else if entry.fallback is some(fallback) {
+    proof consistency.fallback_is_untouched(plan, self, step, fallback)
     @statuses[step] = :idle
-    if entry.fallback is some(fallback) {
-      @give_up(fallback.abandoned.start, fallback.abandoned.end)
-      @schedule(fallback.first_choice)
-    } else {
-      @unwind()
-    }
+    @give_up(fallback.abandoned.start, fallback.abandoned.end)
+    @schedule(fallback.first_choice)
+    proof consistency.falling_back(plan, old self, self, step, fallback)
+  } else {
+    proof consistency.failure_comes_first(plan, self, step)
+    @statuses[step] = :idle
+    spec failed = self
+    @unwind()
+    proof consistency.unwinding(plan, failed, self)
+    prove revives_nothing(plan, old self, self)
   }
 }
 
@@ -140,9 +189,22 @@ fn State.unwind(edit self) {
 }
 
 fn State.schedule(edit self, steps: [Size]) {
+  proved require every step in steps { step < @statuses.size and @statuses[step] == :idle }
+  proved require plans.is_rising(steps)
   claim every step in 0..@statuses.size { standing(self, step) == standing(old self, step) }
+  claim @phase == old @phase and @statuses.size == (old @statuses).size
+  claim every step in 0..@statuses.size {
+    @statuses[step] == if steps.has(step) { Status.due } else { (old @statuses)[step] }
+  }
 
-  for step in steps {
+  claim never panics
+
+  for at, step in steps {
+    invariant @statuses.size == (old @statuses).size
+    invariant every other in 0..@statuses.size {
+      @statuses[other] == if steps[..at].has(other) { Status.due } else { (old @statuses)[other] }
+    }
+
     if @statuses[step] != :idle { panic("an alternative is only tried once") }
     @statuses[step] = :due
   }
@@ -150,11 +212,15 @@ fn State.schedule(edit self, steps: [Size]) {
 
 fn State.give_up(edit self, start: Size, end: Size) {
   claim every step in 0..@statuses.size { standing(self, step) == standing(old self, step) }
+  claim every step in 0..@statuses.size {
+    @statuses[step]
+      == if start <= step < end { given_up((old @statuses)[step]) } else { (old @statuses)[step] }
+  }
 
   for step in start..end { @statuses[step] = given_up(@statuses[step]) }
 }
 
-table given_up(status: Status) -> Status {
+pub table given_up(status: Status) -> Status {
   :idle or :due         => :idle
   :running or :draining => :draining
   :completed or :owed   => :owed
@@ -163,18 +229,46 @@ table given_up(status: Status) -> Status {
 
 // Makes every call that has nothing left to wait for.
 fn dispatch(plan: Plan, state: State) -> Move {
+  proved require is_consistent(plan, state)
+  proved require if state.phase == :cancel_pending { state.statuses.has(:running) }
+  claim is_consistent(plan, result.next) and revives_nothing(plan, state, result.next)
+  claim not rules.is_stuck(result.next)
+  claim never panics
   claim result.next.statuses.size == state.statuses.size
   claim every step in 0..state.statuses.size {
     rules.calls_fit(standing(state, step), result.actions, result.next, step)
   }
 
   claim every step in result.actions.undos { standing(state, step) == :completed }
-  claim if state.statuses.size == plan.entries.size {
-    rules.undoes_in_reverse(plan, result.actions, result.next)
-  }
+  claim rules.undoes_in_reverse(plan, result.actions, result.next)
 
   var next = state, starts = List<Size>(), undos = List<Size>()
   for step, status in state.statuses {
+    invariant next.phase == state.phase and next.statuses.size == state.statuses.size
+    invariant every other in 0..state.statuses.size {
+      next.statuses[other]
+        == if other < step {
+          consistency.dispatched(plan, state, other)
+        } else {
+          state.statuses[other]
+        }
+    }
+
+    invariant starts.size + undos.size <= step
+    invariant every other in 0..state.statuses.size {
+      starts.count(each => each == other)
+        == Int(state.statuses[other] == :due and next.statuses[other] == :running)
+    }
+
+    invariant every other in 0..state.statuses.size {
+      undos.count(each => each == other)
+        == Int(state.statuses[other] == :owed and next.statuses[other] == :undoing)
+    }
+
+    invariant every other in undos {
+      other < step and state.statuses[other] == :owed and consistency.is_last(plan, state, other)
+    }
+
     if status == :due and can_start(plan, state, step) {
       next.statuses[step] = :running
       starts.push(step)
@@ -184,11 +278,16 @@ fn dispatch(plan: Plan, state: State) -> Move {
     }
   }
 
+  proof consistency.dispatching(plan, state, next)
   Move { actions: Actions { starts, undos }, next }
 }
 
 // This also makes an alternative wait until the one before it has been unwound.
 fn can_start(plan: Plan, state: State, step: Size) -> Bool {
+  proved require step < state.statuses.size == plan.entries.size
+  claim result == (state.phase != :cancel_pending and consistency.is_next(plan, state, step))
+  claim never panics
+
   if state.phase == :cancel_pending { return false }
 
   // What holds a step up is usually just before it, so searching backward keeps this quick.
@@ -202,11 +301,9 @@ fn can_start(plan: Plan, state: State, step: Size) -> Bool {
 }
 
 fn can_undo(plan: Plan, state: State, step: Size) -> Bool {
-  claim if result and state.statuses.size == plan.entries.size {
-    every later in step + 1..state.statuses.size {
-      if plan.written_relation(step, later) == :sequence { standing(state, later) == :clear }
-    }
-  }
+  proved require step < state.statuses.size == plan.entries.size
+  claim result == consistency.is_last(plan, state, step)
+  claim never panics
 
   for later in step + 1..state.statuses.size {
     if state.statuses[later] is not :idle | :due and plan.relation(step, later) != :parallel {

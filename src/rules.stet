@@ -24,6 +24,12 @@ pub spec fn can_happen(state: State, outcome: Outcome) -> Bool {
   }
 }
 
+// The run hasn't ended, and yet no call is in flight whose answer could move it on.
+pub spec fn is_stuck(state: State) -> Bool {
+  state.ending() is none
+    and every step in 0..state.statuses.size { standing(state, step) is :clear | :completed }
+}
+
 pub spec fn standing_after(state: State, outcome: Outcome, step: Int) -> Standing {
   match outcome {
     :succeeded(answered) | :undo_failed(answered) if answered == step => :completed

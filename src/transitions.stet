@@ -1,8 +1,9 @@
 // The transition table: every state that a workflow can reach, with a row for each outcome.
+import ./consistency { is_consistent }
 import ./machine { Actions, Move, Outcome, State }
 import ./plans { Plan }
 import ./rules
-import ./safety { SafePlan }
+import ./safety { SafePlan, has_hazard }
 
 pub type Table {
   pub readonly plan: Plan,
@@ -12,12 +13,17 @@ pub type Table {
 }
   claim @rows.size == @states.size and @opening.next < @states.size
   claim rules.is_sound_opening(@plan, @opening.actions, @states[@opening.next])
-  claim every state in @states { state.statuses.size == @plan.entries.size }
+  claim not has_hazard(@plan)
+  claim are_consistent(@plan, @states)
   claim every at in 0..@states.size { are_sound(@plan, @states[at], @rows[at], @states) }
   claim every at in 0..@states.size { are_complete(@states[at], @rows[at]) }
 
 pub data Row { outcome: Outcome, transition: Transition }
 pub data Transition { actions: Actions, next: Size }
+
+pub spec fn are_consistent(plan: Plan, states: [State]) -> Bool {
+  every state in states { is_consistent(plan, state) and not rules.is_stuck(state) }
+}
 
 // Each row is for an outcome that can happen, keeps the rules, and leads to one of the states.
 pub spec fn are_sound(plan: Plan, state: State, rows: [Row], states: [State]) -> Bool {
@@ -52,6 +58,7 @@ pub fn compile(safe: SafePlan) -> Table {
   opening = link(edit states, machine.begin(plan))
   while rows.size < states.size {
     invariant rows.size <= states.size and opening.next < states.size
+    invariant are_consistent(plan, states.keys())
     invariant rules.is_sound_opening(plan, opening.actions, states.keys()[opening.next])
     invariant every at in 0..rows.size {
       are_sound(plan, states.keys()[at], rows[at], states.keys())
@@ -67,22 +74,17 @@ pub fn compile(safe: SafePlan) -> Table {
 }
 
 fn rows_for(plan: Plan, state: State, edit states: Set<State>) -> List<Row> {
-  proved require state.statuses.size == plan.entries.size
-  proved require every known in states.keys() { known.statuses.size == plan.entries.size }
-  claim every known in states.keys() { known.statuses.size == plan.entries.size }
+  proved require not has_hazard(plan), is_consistent(plan, state)
+  proved require are_consistent(plan, states.keys())
+  claim are_consistent(plan, states.keys())
   claim (old states).keys().is_prefix_of(states.keys())
   claim are_sound(plan, state, result, states.keys())
   claim are_complete(state, result)
 
   outcomes = state.possible_outcomes()
-
-  // These would be bugs in the compiler. Since every state is visited, a table that's printed is
-  // known to be free of them.
-  if outcomes.is_empty() and state.ending() is none { panic("a state has no way forward") }
-  if state.gives_up_irreversible(plan) { panic("a state has given up an irreversible step") }
-
   var rows = List<Row>()
   for at, outcome in outcomes {
+    invariant are_consistent(plan, states.keys())
     invariant rows.size == at and every done in 0..at { rows[done].outcome == outcomes[done] }
 
     rows.push(Row { outcome, transition: link(edit states, machine.advance(plan, state, outcome)) })

@@ -23,9 +23,7 @@ pub spec fn is_first_path(plan: Plan, chosen: [Size], start: Int, end: Int) -> B
   chosen.size > 0
     and chosen[0] == start
     and (every step in chosen { start <= step < end })
-    and (every at in 0..chosen.size {
-      every next in at + 1..chosen.size { chosen[at] < chosen[next] }
-    })
+    and is_rising(chosen)
     and (every step in chosen {
       every before in start..step { plan.written_relation(before, step) != :alternatives }
     })
@@ -34,6 +32,12 @@ pub spec fn is_first_path(plan: Plan, chosen: [Size], start: Int, end: Int) -> B
         other < step and plan.written_relation(other, step) == :alternatives
       }
     }
+}
+
+pub spec fn is_rising(steps: [Size]) -> Bool {
+  every later in 0..steps.size {
+    every earlier in 0..later { steps[earlier] < steps[later] }
+  }
 }
 
 pub proof fn first_choice_is_one_path(plan: Plan) {

@@ -1,0 +1,128 @@
+// What's true of every state that an accepted workflow can reach. This is only used in claims.
+part proofs/moves
+
+import ./machine { Phase, State, Status }
+import ./plans { Fallback, Plan }
+import ./rules
+import ./safety { has_hazard, is_hazard }
+
+pub spec fn is_consistent(plan: Plan, state: State) -> Bool {
+  state.statuses.size == plan.entries.size
+    and tries_one_alternative(plan, state)
+    and keeps_order(plan, state)
+    and has_whole_path(plan, state)
+    and keeps_irreversible(plan, state)
+    and unwinds_before_irreversible(plan, state)
+}
+
+// The step is on the path that the workflow is taking.
+pub spec fn is_chosen(status: Status) -> Bool { status is :due | :running | :completed }
+
+pub spec fn is_given_up(status: Status) -> Bool { status is :draining | :owed | :undoing }
+
+pub spec fn is_unwinding(phase: Phase) -> Bool { phase is :failing | :canceling }
+
+// The step has yet to finish, or is the alternative to one that has yet to finish.
+pub spec fn may_succeed(plan: Plan, state: State, step: Int) -> Bool {
+  opaque
+
+  require 0 <= step < state.statuses.size
+
+  state.statuses[step] is :due | :running | :draining or any earlier in 0..step {
+    state.statuses[earlier] is :due | :running
+      and plan.written_relation(earlier, step) == :alternatives
+  }
+}
+
+// While a step is chosen, the alternatives after it are untouched.
+pub spec fn tries_one_alternative(plan: Plan, state: State) -> Bool {
+  opaque
+
+  every later in 0..state.statuses.size {
+    every earlier in 0..later {
+      if is_chosen(state.statuses[earlier])
+          and plan.written_relation(earlier, later) == :alternatives {
+        state.statuses[later] == :idle
+      }
+    }
+  }
+}
+
+// Once a chosen step has started, nothing is left to do for the steps before it.
+pub spec fn keeps_order(plan: Plan, state: State) -> Bool {
+  opaque
+
+  every later in 0..state.statuses.size {
+    every earlier in 0..later {
+      if state.statuses[later] is :running | :completed
+          and plan.written_relation(earlier, later) != :parallel {
+        state.statuses[earlier] is :idle | :completed
+      }
+    }
+  }
+}
+
+// Going forward, each step or an alternative to it is chosen. Unwinding, none is.
+pub spec fn has_whole_path(plan: Plan, state: State) -> Bool {
+  opaque
+
+  every step in 0..state.statuses.size {
+    if is_unwinding(state.phase) {
+      not is_chosen(state.statuses[step])
+    } else {
+      is_on_path(plan, state, step)
+    }
+  }
+}
+
+pub spec fn is_on_path(plan: Plan, state: State, step: Int) -> Bool {
+  opaque
+
+  any other in 0..state.statuses.size {
+    is_chosen(state.statuses[other])
+      and (other == step
+        or plan.written_relation(min(other, step), max(other, step)) == :alternatives)
+  }
+}
+
+// An irreversible step is never given up, and once one has succeeded, no other step is either.
+pub spec fn keeps_irreversible(plan: Plan, state: State) -> Bool {
+  opaque
+
+  require state.statuses.size == plan.entries.size
+
+  (state.phase == :committed) == (any step in 0..plan.entries.size {
+    plan.entries[step].step.undo is none and state.statuses[step] == :completed
+  })
+    and every step in 0..plan.entries.size {
+      if is_given_up(state.statuses[step]) {
+        plan.entries[step].step.undo is not none and state.phase != :committed
+      }
+    }
+}
+
+// An irreversible step that may still succeed has to wait for all that's being unwound.
+pub spec fn unwinds_before_irreversible(plan: Plan, state: State) -> Bool {
+  opaque
+
+  require state.statuses.size == plan.entries.size
+
+  every step in 0..plan.entries.size {
+    every other in 0..plan.entries.size {
+      if plan.entries[step].step.undo is none
+          and may_succeed(plan, state, step)
+          and is_given_up(state.statuses[other]) {
+        other < step and plan.written_relation(other, step) != :parallel
+      }
+    }
+  }
+}
+
+// A step that could no longer succeed still can't.
+pub spec fn revives_nothing(plan: Plan, before: State, after: State) -> Bool {
+  opaque
+
+  after.statuses.size == before.statuses.size and every step in 0..before.statuses.size {
+    if may_succeed(plan, after, step) { may_succeed(plan, before, step) }
+  }
+}

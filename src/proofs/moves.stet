@@ -1,0 +1,287 @@
+// Each change that the machine makes to a state keeps it consistent.
+part of consistency
+
+pub proof fn beginning(plan: Plan, state: State) {
+  require state.phase == :forward, state.statuses.size == plan.entries.size
+  require every step in 0..plan.entries.size {
+    state.statuses[step] == if plan.first_choice.has(step) { Status.due } else { :idle }
+  }
+
+  claim is_consistent(plan, state)
+
+  plans.first_choice_is_one_path(plan)
+  prove tries_one_alternative(plan, state)
+  prove keeps_order(plan, state)
+  prove every step in 0..plan.entries.size { is_on_path(plan, state, step) }
+  prove has_whole_path(plan, state)
+  prove keeps_irreversible(plan, state)
+  prove unwinds_before_irreversible(plan, state)
+}
+
+// An answer that leaves the path as it was.
+pub proof fn answering(plan: Plan, before: State, after: State, step: Int) {
+  require is_consistent(plan, before), 0 <= step < plan.entries.size
+  require after.statuses.size == before.statuses.size
+  require every other in 0..plan.entries.size {
+    other == step or after.statuses[other] == before.statuses[other]
+  }
+
+  require (before.statuses[step], after.statuses[step]) is (:running, :completed | :due)
+    | (:draining | :undoing, :owed | :idle)
+  require after.phase
+    == if after.statuses[step] == :completed and plan.entries[step].step.undo is none {
+      Phase.committed
+    } else {
+      before.phase
+    }
+
+  claim is_consistent(plan, after) and revives_nothing(plan, before, after)
+
+  prove every other in 0..plan.entries.size {
+    if may_succeed(plan, after, other) { may_succeed(plan, before, other) }
+  }
+
+  prove tries_one_alternative(plan, after)
+  prove keeps_order(plan, after)
+  prove every other in 0..plan.entries.size {
+    if is_on_path(plan, before, other) { is_on_path(plan, after, other) }
+  }
+
+  prove has_whole_path(plan, after)
+  prove if before.statuses[step] == :running { may_succeed(plan, before, step) }
+  prove keeps_irreversible(plan, after)
+  prove unwinds_before_irreversible(plan, after)
+}
+
+pub proof fn asking_to_cancel(plan: Plan, before: State, after: State) {
+  require is_consistent(plan, before), after.statuses == before.statuses
+  require before.phase == :forward, after.phase == :cancel_pending
+
+  claim is_consistent(plan, after) and revives_nothing(plan, before, after)
+
+  prove every step in 0..plan.entries.size {
+    may_succeed(plan, after, step) == may_succeed(plan, before, step)
+  }
+
+  prove every step in 0..plan.entries.size {
+    is_on_path(plan, after, step) == is_on_path(plan, before, step)
+  }
+}
+
+// This is what refusing a workflow is for.
+pub proof fn failure_comes_first(plan: Plan, state: State, fallible: Int) {
+  require not has_hazard(plan), is_consistent(plan, state), 0 <= fallible < plan.entries.size
+  require state.statuses[fallible] == :running, not plan.entries[fallible].step.is_retried
+
+  claim state.phase is :forward | :cancel_pending
+  claim every step in 0..plan.entries.size {
+    if step != fallible and plan.entries[step].step.undo is none {
+      state.statuses[step] is :idle | :due
+    }
+  }
+
+  prove every step in 0..plan.entries.size {
+    if step != fallible and plan.entries[step].step.undo is none {
+      state.statuses[step] is :idle | :due
+    }
+  } by {
+    plans.relation_is_symmetric(plan, step, fallible)
+    prove not is_hazard(plan, fallible, step)
+  }
+}
+
+pub proof fn unwinding(plan: Plan, before: State, after: State) {
+  require before.statuses.size == plan.entries.size, after.statuses.size == plan.entries.size
+  require is_unwinding(after.phase)
+  require every step in 0..plan.entries.size {
+    after.statuses[step] == machine.given_up(before.statuses[step])
+  }
+
+  require every step in 0..plan.entries.size {
+    if plan.entries[step].step.undo is none { before.statuses[step] is :idle | :due }
+  }
+
+  claim is_consistent(plan, after)
+  claim every step in 0..plan.entries.size {
+    may_succeed(plan, after, step) == (before.statuses[step] is :running | :draining)
+  }
+}
+
+pub spec fn is_handed_over(before: State, after: State, failed: Int, fallback: Fallback) -> Bool {
+  after.phase == before.phase
+    and after.statuses.size == before.statuses.size
+    and every step in 0..before.statuses.size {
+      after.statuses[step]
+        == if fallback.first_choice.any(chosen => chosen == step) {
+          Status.due
+        } else if step == failed {
+          :idle
+        } else if fallback.abandoned.start <= step < fallback.abandoned.end {
+          machine.given_up(before.statuses[step])
+        } else {
+          before.statuses[step]
+        }
+    }
+}
+
+pub proof fn fallback_is_untouched(plan: Plan, state: State, failed: Int, fallback: Fallback) {
+  require is_consistent(plan, state), 0 <= failed < plan.entries.size
+  require state.statuses[failed] == :running, plan.entries[failed].fallback == fallback
+
+  claim fallback.abandoned.start <= failed < fallback.abandoned.end <= plan.entries.size
+  claim plans.is_rising(fallback.first_choice)
+  claim every step in fallback.first_choice {
+    fallback.abandoned.end <= step < plan.entries.size and state.statuses[step] == :idle
+  }
+
+  plans.fallback_is_next_alternative(plan, failed, fallback)
+}
+
+pub proof fn falling_back(
+  plan: Plan,
+  before: State,
+  after: State,
+  failed: Int,
+  fallback: Fallback,
+) {
+  require not has_hazard(plan), is_consistent(plan, before), 0 <= failed < plan.entries.size
+  require before.statuses[failed] == :running, not plan.entries[failed].step.is_retried
+  require plan.entries[failed].fallback == fallback, is_handed_over(before, after, failed, fallback)
+
+  claim is_consistent(plan, after) and revives_nothing(plan, before, after)
+
+  plans.fallback_is_next_alternative(plan, failed, fallback)
+  failure_comes_first(plan, before, failed)
+  start = fallback.abandoned.start
+  middle = fallback.abandoned.end
+  end = plans.fallback_end(plan, failed)
+  prove every step in middle..end { before.statuses[step] == :idle }
+  prove every step in 0..plan.entries.size {
+    if may_succeed(plan, after, step) { may_succeed(plan, before, step) }
+  }
+
+  prove tries_one_alternative(plan, after)
+  prove keeps_order(plan, after)
+  prove every step in 0..plan.entries.size { is_on_path(plan, after, step) } by {
+    prove is_on_path(plan, before, step)
+    prove after.statuses[middle] == :due
+    if step < start {
+      prove plan.written_relation(step, middle) == plan.written_relation(step, failed)
+    } else if step < middle {
+      prove plan.written_relation(step, middle) == :alternatives
+    } else if step >= end {
+      prove plan.written_relation(middle, step) == plan.written_relation(failed, step)
+    }
+
+    cases step < start, step < middle, step < end
+  }
+
+  prove has_whole_path(plan, after)
+  prove keeps_irreversible(plan, after)
+  prove every step in 0..plan.entries.size {
+    if plan.entries[step].step.undo is none and may_succeed(plan, after, step) {
+      step >= middle and plan.written_relation(failed, step) != :parallel
+    }
+  } by {
+    plans.relation_is_symmetric(plan, step, failed)
+    prove not is_hazard(plan, failed, step)
+    prove every earlier in 0..step {
+      if plan.written_relation(earlier, step) == :alternatives
+          and step < failed
+          and plan.written_relation(step, failed) == :alternatives {
+        plan.written_relation(earlier, failed) == :alternatives
+      }
+    } by {
+      plans.groups_nest(plan, earlier, step, failed)
+    }
+  }
+
+  prove unwinds_before_irreversible(plan, after)
+}
+
+pub spec fn dispatched(plan: Plan, state: State, step: Int) -> Status {
+  require 0 <= step < state.statuses.size
+
+  match state.statuses[step] {
+    :due if state.phase != :cancel_pending and is_next(plan, state, step) => :running
+    :owed if is_last(plan, state, step) => :undoing
+    else => state.statuses[step]
+  }
+}
+
+pub spec fn is_next(plan: Plan, state: State, step: Int) -> Bool {
+  require 0 <= step < state.statuses.size
+
+  every earlier in 0..step {
+    state.statuses[earlier] is :idle | :completed
+      or plan.written_relation(earlier, step) == :parallel
+  }
+}
+
+pub proof fn dispatching(plan: Plan, before: State, after: State) {
+  require is_consistent(plan, before)
+  require if before.phase == :cancel_pending { before.statuses.has(:running) }
+  require after.phase == before.phase, after.statuses.size == before.statuses.size
+  require every step in 0..plan.entries.size {
+    after.statuses[step] == dispatched(plan, before, step)
+  }
+
+  claim is_consistent(plan, after) and revives_nothing(plan, before, after)
+  claim not rules.is_stuck(after)
+
+  if every step in 0..plan.entries.size { rules.standing(after, step) is :clear | :completed } {
+    prove every step in 0..plan.entries.size {
+      after.statuses[step] == before.statuses[step]
+        and after.statuses[step] is :idle | :due | :completed | :owed
+    }
+
+    resting(plan, before)
+    prove after == before
+  }
+
+  prove every step in 0..plan.entries.size {
+    if may_succeed(plan, after, step) { may_succeed(plan, before, step) }
+  }
+
+  prove tries_one_alternative(plan, after)
+  prove keeps_order(plan, after)
+  prove every step in 0..plan.entries.size {
+    if is_on_path(plan, before, step) { is_on_path(plan, after, step) }
+  }
+
+  prove has_whole_path(plan, after)
+  prove keeps_irreversible(plan, after)
+  prove unwinds_before_irreversible(plan, after)
+}
+
+// With no call in flight, the last step that's owed could be undone, or else the first that's due
+// could start.
+proof fn resting(plan: Plan, state: State) {
+  require is_consistent(plan, state), state.phase != :cancel_pending
+  require every status in state.statuses { status is :idle | :due | :completed | :owed }
+  require every step in 0..plan.entries.size {
+    if state.statuses[step] == :due { not is_next(plan, state, step) }
+  }
+
+  require every step in 0..plan.entries.size {
+    if state.statuses[step] == :owed { not is_last(plan, state, step) }
+  }
+
+  claim state.ending() is not none
+
+  if state.statuses.find_last_where(status => status == :owed) is some(step) {
+    prove is_last(plan, state, step)
+  }
+
+  if state.statuses.find_where(status => status == :due) is some(step) {
+    prove is_next(plan, state, step)
+  }
+}
+
+pub spec fn is_last(plan: Plan, state: State, step: Int) -> Bool {
+  require 0 <= step < state.statuses.size
+
+  every later in step + 1..state.statuses.size {
+    state.statuses[later] is :idle | :due or plan.written_relation(step, later) == :parallel
+  }
+}
