@@ -1,7 +1,7 @@
 // What's true of every state that an accepted workflow can reach. This is only used in claims.
 part proofs/moves
 
-import ./machine { Phase, State, Status }
+import ./machine { Outcome, Phase, State, Status }
 import ./plans { Fallback, Plan }
 import ./rules
 import ./safety { has_hazard, is_hazard }
@@ -125,4 +125,23 @@ pub spec fn revives_nothing(plan: Plan, before: State, after: State) -> Bool {
   after.statuses.size == before.statuses.size and every step in 0..before.statuses.size {
     if may_succeed(plan, after, step) { may_succeed(plan, before, step) }
   }
+}
+
+// A step that has succeeded, or failed for good, has had its turn.
+pub spec fn ends_turn(plan: Plan, outcome: Outcome, next: State) -> Bool {
+  require next.statuses.size == plan.entries.size
+
+  match outcome {
+    :succeeded(step) => step < plan.entries.size and not may_succeed(plan, next, step)
+    :failed(step) => step < plan.entries.size
+      and (plan.entries[step].step.is_retried or not may_succeed(plan, next, step))
+    :undone(_) | :undo_failed(_) | :cancel => true
+  }
+}
+
+// What a move from one consistent state to another does to the path that the workflow is taking.
+pub spec fn keeps_to_path(plan: Plan, state: State, outcome: Outcome, next: State) -> Bool {
+  next.statuses.size == plan.entries.size
+    and revives_nothing(plan, state, next)
+    and ends_turn(plan, outcome, next)
 }

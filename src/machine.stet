@@ -1,6 +1,6 @@
 // What a running workflow does next, given one outcome. The table is a list of these answers.
 import ./plans { Plan }
-import ./consistency { is_consistent, revives_nothing }
+import ./consistency { is_consistent, keeps_to_path, revives_nothing }
 import ./rules { can_happen, standing }
 import ./safety { has_hazard }
 
@@ -48,6 +48,7 @@ pub fn advance(plan: Plan, state: State, outcome: Outcome) -> Move {
   proved require not has_hazard(plan), is_consistent(plan, state), can_happen(state, outcome)
   claim rules.is_sound_move(plan, state, outcome, result.actions, result.next)
   claim is_consistent(plan, result.next) and not rules.is_stuck(result.next)
+  claim keeps_to_path(plan, state, outcome, result.next)
   claim never panics
 
   var next = state
@@ -91,7 +92,7 @@ pub fn State.ending(self) -> Ending? {
 
 fn State.record(edit self, plan: Plan, outcome: Outcome) {
   proved require not has_hazard(plan), is_consistent(plan, self), can_happen(self, outcome)
-  claim is_consistent(plan, self) and revives_nothing(plan, old self, self)
+  claim is_consistent(plan, self) and keeps_to_path(plan, old self, outcome, self)
   claim every step in 0..@statuses.size {
     standing(self, step) == rules.standing_after(old self, outcome, step)
   }
@@ -145,7 +146,7 @@ fn State.succeed(edit self, plan: Plan, step: Size) {
 
 fn State.record_failure(edit self, plan: Plan, step: Size) {
   proved require not has_hazard(plan), is_consistent(plan, self), standing(self, step) == :running
-  claim is_consistent(plan, self) and revives_nothing(plan, old self, self)
+  claim is_consistent(plan, self) and keeps_to_path(plan, old self, :failed(step), self)
   claim every other in 0..@statuses.size {
     standing(self, other) == rules.standing_after(old self, :failed(step), other)
   }

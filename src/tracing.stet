@@ -1,6 +1,10 @@
-// Follows a list of outcomes through a table. The spec's rules about unwinding are stated here, for
-// every run, by counting the calls that were sent and the answers that came.
-import ./machine { Outcome }
+// Follows a list of outcomes through a table. The spec's rules are stated here and in
+// guarantees.stet, for every run, by counting the calls that were sent and the answers that came.
+part guarantees
+
+import ./consistency { may_succeed }
+import ./machine { Outcome, State }
+import ./plans { Plan }
 import ./rules { Standing }
 import ./transitions { Row, Table }
 
@@ -14,6 +18,8 @@ pub type Trace {
   claim every step in 0..@compiled.plan.entries.size {
     adds_up(@compiled, @rows, step, rules.standing(@compiled.states[@state], step))
   }
+
+  claim gives_one_turn(@compiled.plan, @rows, @compiled.states[@state])
 
   // A step that hasn't succeeded is never sent an undo.
   claim every step in 0..@compiled.plan.entries.size {
@@ -58,25 +64,6 @@ pub fn Trace.follow(edit self, outcome: Outcome) -> Bool {
   true
 }
 
-// A step gets one undo for its success, and another only when an undo has failed.
-pub proof fn nothing_is_undone_twice(run: Trace, step: Size) {
-  require step < run.compiled.plan.entries.size
-
-  claim undos_sent(run.rows, step) <= successes(run.rows, step) + undos_failed(run.rows, step)
-  claim undos_done(run.rows, step) <= successes(run.rows, step)
-}
-
-// A run that ends as failed or canceled has undone all that succeeded, and has no call in flight.
-pub proof fn nothing_is_left_behind(run: Trace, step: Size) {
-  require step < run.compiled.plan.entries.size
-  require run.compiled.states[run.state].ending() is some(:failed | :canceled)
-
-  claim undos_done(run.rows, step) == successes(run.rows, step)
-  claim starts_sent(run.compiled, run.rows, step)
-    == successes(run.rows, step) + failures(run.rows, step)
-  claim undos_sent(run.rows, step) == undos_done(run.rows, step) + undos_failed(run.rows, step)
-}
-
 // The state that a run has reached agrees with its history.
 pub spec fn adds_up(compiled: Table, rows: [Row], step: Size, standing: Standing) -> Bool {
   starts_sent(compiled, rows, step)
@@ -85,6 +72,16 @@ pub spec fn adds_up(compiled: Table, rows: [Row], step: Size, standing: Standing
       == undos_sent(rows, step) + Int(standing == :completed)
     and undos_sent(rows, step)
       == undos_done(rows, step) + undos_failed(rows, step) + Int(standing == :undoing)
+}
+
+// A step's turn ends when it succeeds or fails for good, and it never gets another.
+pub spec fn gives_one_turn(plan: Plan, rows: [Row], state: State) -> Bool {
+  opaque
+
+  state.statuses.size == plan.entries.size and every step in 0..plan.entries.size {
+    successes(rows, step) + final_failures(plan, rows, step) + Int(may_succeed(plan, state, step))
+      <= 1
+  }
 }
 
 pub spec fn starts_sent(compiled: Table, rows: [Row], step: Size) -> Int {
@@ -102,6 +99,12 @@ pub spec fn successes(rows: [Row], step: Size) -> Int {
 
 pub spec fn failures(rows: [Row], step: Size) -> Int {
   rows.count(row => row.outcome == :failed(step))
+}
+
+pub spec fn final_failures(plan: Plan, rows: [Row], step: Size) -> Int {
+  require step < plan.entries.size
+
+  if plan.entries[step].step.is_retried { 0 } else { failures(rows, step) }
 }
 
 pub spec fn undos_done(rows: [Row], step: Size) -> Int {

@@ -37,6 +37,7 @@ pub spec fn are_sound(plan: Plan, state: State, rows: [Row], states: [State]) ->
         row.transition.actions,
         states[row.transition.next],
       )
+      and consistency.keeps_to_path(plan, state, row.outcome, states[row.transition.next])
   }
 }
 

@@ -36,6 +36,7 @@ pub proof fn answering(plan: Plan, before: State, after: State, step: Int) {
     }
 
   claim is_consistent(plan, after) and revives_nothing(plan, before, after)
+  claim after.statuses[step] == :due or not may_succeed(plan, after, step)
 
   prove every other in 0..plan.entries.size {
     if may_succeed(plan, after, other) { may_succeed(plan, before, other) }
@@ -149,6 +150,7 @@ pub proof fn falling_back(
   require plan.entries[failed].fallback == fallback, is_handed_over(before, after, failed, fallback)
 
   claim is_consistent(plan, after) and revives_nothing(plan, before, after)
+  claim not may_succeed(plan, after, failed)
 
   plans.fallback_is_next_alternative(plan, failed, fallback)
   failure_comes_first(plan, before, failed)

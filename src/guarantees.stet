@@ -1,0 +1,31 @@
+// What's true of every run. Each prefix of a run is a run too, so these hold at every moment.
+part of tracing
+
+// A step succeeds at most once. It's only started again after a failure, if it's marked retry.
+pub proof fn nothing_is_done_twice(run: Trace, step: Size) {
+  require step < run.compiled.plan.entries.size
+
+  spec starts = starts_sent(run.compiled, run.rows, step)
+  claim successes(run.rows, step) <= 1
+  claim starts <= 1 + failures(run.rows, step)
+  claim if not run.compiled.plan.entries[step].step.is_retried { starts <= 1 }
+}
+
+// A step gets one undo for its success, and another only when an undo has failed.
+pub proof fn nothing_is_undone_twice(run: Trace, step: Size) {
+  require step < run.compiled.plan.entries.size
+
+  claim undos_sent(run.rows, step) <= successes(run.rows, step) + undos_failed(run.rows, step)
+  claim undos_done(run.rows, step) <= successes(run.rows, step) <= 1
+}
+
+// A run that ends as failed or canceled has undone all that succeeded, and has no call in flight.
+pub proof fn nothing_is_left_behind(run: Trace, step: Size) {
+  require step < run.compiled.plan.entries.size
+  require run.compiled.states[run.state].ending() is some(:failed | :canceled)
+
+  claim undos_done(run.rows, step) == successes(run.rows, step)
+  claim starts_sent(run.compiled, run.rows, step)
+    == successes(run.rows, step) + failures(run.rows, step)
+  claim undos_sent(run.rows, step) == undos_done(run.rows, step) + undos_failed(run.rows, step)
+}
