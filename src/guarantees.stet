@@ -29,3 +29,32 @@ pub proof fn nothing_is_left_behind(run: Trace, step: Size) {
     == successes(run.rows, step) + failures(run.rows, step)
   claim undos_sent(run.rows, step) == undos_done(run.rows, step) + undos_failed(run.rows, step)
 }
+
+// Once an irreversible step has succeeded, no undo is sent or in flight, of any step. A run only
+// ends as completed from there.
+pub proof fn nothing_is_unwound_too_late(run: Trace, irreversible: Size) {
+  require run.has_committed(irreversible)
+
+  claim latest_calls(run.compiled, run.rows).undos.size == 0
+  claim every step in 0..run.compiled.plan.entries.size {
+    undos_sent(run.rows, step) == undos_done(run.rows, step) + undos_failed(run.rows, step)
+  }
+
+  claim run.compiled.states[run.state].ending() is none | some(:completed)
+
+  prove run.compiled.states[run.state].phase == :committed
+}
+
+// This is the harm that a refusal prevents. Once an irreversible step has succeeded, only steps
+// that are retried are ever in flight.
+pub proof fn nothing_fails_too_late(run: Trace, irreversible: Size, step: Size) {
+  require run.has_committed(irreversible), step < run.compiled.plan.entries.size
+
+  claim if run.awaits(step) { run.compiled.plan.entries[step].step.is_retried }
+
+  state = run.compiled.states[run.state]
+  prove state.phase == :committed
+  if state.statuses[step] == :running and not run.compiled.plan.entries[step].step.is_retried {
+    consistency.failure_comes_first(run.compiled.plan, state, step)
+  }
+}

@@ -242,6 +242,7 @@ fn dispatch(plan: Plan, state: State) -> Move {
 
   claim every step in result.actions.undos { standing(state, step) == :completed }
   claim rules.undoes_in_reverse(plan, result.actions, result.next)
+  claim rules.calls_are_in_flight(result.actions, result.next)
 
   var next = state, starts = List<Size>(), undos = List<Size>()
   for step, status in state.statuses {
@@ -256,6 +257,7 @@ fn dispatch(plan: Plan, state: State) -> Move {
     }
 
     invariant starts.size + undos.size <= step
+    invariant every other in starts { other < step and next.statuses[other] == :running }
     invariant every other in 0..state.statuses.size {
       starts.count(each => each == other)
         == Int(state.statuses[other] == :due and next.statuses[other] == :running)

@@ -49,6 +49,12 @@ pub spec fn calls_fit(before: Standing, actions: Actions, next: State, step: Int
   }
 }
 
+// Every call is for one of the workflow's steps, and a step that's been given up isn't started.
+pub spec fn calls_are_in_flight(actions: Actions, next: State) -> Bool {
+  (every step in actions.starts { next.statuses.get(step) == :running })
+    and every step in actions.undos { next.statuses.get(step) == :undoing }
+}
+
 // A step is only undone when every step after it in a sequence is clear.
 pub spec fn undoes_in_reverse(plan: Plan, actions: Actions, next: State) -> Bool {
   every step in actions.undos {
@@ -61,6 +67,7 @@ pub spec fn undoes_in_reverse(plan: Plan, actions: Actions, next: State) -> Bool
 pub spec fn is_sound_opening(plan: Plan, actions: Actions, next: State) -> Bool {
   next.statuses.size == plan.entries.size
     and actions.undos.size == 0
+    and calls_are_in_flight(actions, next)
     and every step in 0..plan.entries.size { calls_fit(:clear, actions, next, step) }
 }
 
@@ -73,6 +80,7 @@ pub spec fn is_sound_move(
 ) -> Bool {
   next.statuses.size == plan.entries.size
     and undoes_in_reverse(plan, actions, next)
+    and calls_are_in_flight(actions, next)
     and every step in 0..plan.entries.size {
       calls_fit(standing_after(state, outcome, step), actions, next, step)
     }

@@ -3,7 +3,7 @@
 part guarantees
 
 import ./consistency { may_succeed }
-import ./machine { Outcome, State }
+import ./machine { Actions, Outcome, State }
 import ./plans { Plan }
 import ./rules { Standing }
 import ./transitions { Row, Table }
@@ -19,11 +19,17 @@ pub type Trace {
     adds_up(@compiled, @rows, step, rules.standing(@compiled.states[@state], step))
   }
 
+  claim rules.calls_are_in_flight(latest_calls(@compiled, @rows), @compiled.states[@state])
   claim gives_one_turn(@compiled.plan, @rows, @compiled.states[@state])
 
   // A step that hasn't succeeded is never sent an undo.
   claim every step in 0..@compiled.plan.entries.size {
     if successes(@rows, step) == 0 { undos_sent(@rows, step) == 0 }
+  }
+
+  // Nor is an irreversible one.
+  claim every step, entry in @compiled.plan.entries {
+    if entry.step.undo is none { undos_sent(@rows, step) == 0 }
   }
 
 pub fn Trace.new(compiled: Table) -> Trace {
@@ -82,6 +88,22 @@ pub spec fn gives_one_turn(plan: Plan, rows: [Row], state: State) -> Bool {
     successes(rows, step) + final_failures(plan, rows, step) + Int(may_succeed(plan, state, step))
       <= 1
   }
+}
+
+pub spec fn latest_calls(compiled: Table, rows: [Row]) -> Actions {
+  if rows.size == 0 { compiled.opening.actions } else { rows[rows.size - 1].transition.actions }
+}
+
+// Whether the step has been started, and has yet to answer.
+pub spec fn Trace.awaits(self, step: Size) -> Bool {
+  starts_sent(@compiled, @rows, step) > successes(@rows, step) + failures(@rows, step)
+}
+
+// Whether the step is irreversible, and has succeeded.
+pub spec fn Trace.has_committed(self, step: Size) -> Bool {
+  step < @compiled.plan.entries.size
+    and @compiled.plan.entries[step].step.undo is none
+    and successes(@rows, step) > 0
 }
 
 pub spec fn starts_sent(compiled: Table, rows: [Row], step: Size) -> Int {
