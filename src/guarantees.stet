@@ -58,3 +58,13 @@ pub proof fn nothing_fails_too_late(run: Trace, irreversible: Size, step: Size) 
     consistency.failure_comes_first(run.compiled.plan, state, step)
   }
 }
+
+// A run that hasn't ended is waiting for a call, and it can only have so many successes. So it ends
+// unless a service stops answering, or fails forever.
+pub proof fn no_run_is_stranded(run: Trace) {
+  spec most = 2 * run.compiled.plan.entries.size
+  claim run.compiled.ends_within(run.state, most)
+  claim run.rows.count(row => transitions.is_success(row.outcome)) <= most
+
+  transitions.every_state_can_end(run.compiled, run.state)
+}

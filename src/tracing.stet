@@ -1,6 +1,6 @@
 // Follows a list of outcomes through a table. The spec's rules are stated here and in
 // guarantees.stet, for every run, by counting the calls that were sent and the answers that came.
-part guarantees
+part guarantees, proofs/runs
 
 import ./consistency { may_succeed }
 import ./machine { Actions, Outcome, State }
@@ -20,6 +20,9 @@ pub type Trace {
   }
 
   claim rules.calls_are_in_flight(latest_calls(@compiled, @rows), @compiled.states[@state])
+  claim @rows.count(row => transitions.is_success(row.outcome))
+      + transitions.work_left(@compiled.plan, @compiled.states[@state], @compiled.plan.entries.size)
+    <= 2 * @compiled.plan.entries.size
   claim gives_one_turn(@compiled.plan, @rows, @compiled.states[@state])
 
   // A step that hasn't succeeded is never sent an undo.
@@ -65,6 +68,7 @@ pub fn Trace.follow(edit self, outcome: Outcome) -> Bool {
   }
 
   row = @compiled.rows[@state].first_where(row => row.outcome == outcome) else return false
+  proof taking_a_row(@compiled, @state, row)
   @rows.push(row)
   @state = row.transition.next
   true

@@ -1,4 +1,6 @@
 // The transition table: every state that a workflow can reach, with a row for each outcome.
+part progress
+
 import ./consistency { is_consistent }
 import ./machine { Actions, Move, Outcome, State }
 import ./plans { Plan }
