@@ -2,6 +2,7 @@
 part proofs/moves
 
 import ./machine { Outcome, Phase, State, Status }
+import ./nesting
 import ./plans { Fallback, Plan }
 import ./rules
 import ./safety { has_hazard, is_hazard }
@@ -144,4 +145,20 @@ pub spec fn keeps_to_path(plan: Plan, state: State, outcome: Outcome, next: Stat
   next.statuses.size == plan.entries.size
     and revives_nothing(plan, state, next)
     and ends_turn(plan, outcome, next)
+    and every step in 0..plan.entries.size {
+      if next.statuses[step] == :completed {
+        outcome == :succeeded(step) or state.statuses.get(step) == :completed
+      }
+    }
+}
+
+// No step that comes before this one can still succeed.
+pub spec fn is_past(plan: Plan, state: State, step: Int) -> Bool {
+  opaque
+
+  require step < state.statuses.size
+
+  every earlier in 0..step {
+    plan.written_relation(earlier, step) == :parallel or not may_succeed(plan, state, earlier)
+  }
 }

@@ -68,3 +68,45 @@ pub proof fn no_run_is_stranded(run: Trace) {
 
   transitions.every_state_can_end(run.compiled, run.state)
 }
+
+// Once a step has been started, no step before it in a sequence, or in an earlier alternative, is
+// ever in flight again.
+pub proof fn steps_run_in_order(run: Trace, earlier: Size, later: Size) {
+  require earlier < later < run.compiled.plan.entries.size
+  require run.compiled.plan.written_relation(earlier, later) != :parallel
+
+  claim if starts_sent(run.compiled, run.rows, later) > 0 { not run.awaits(earlier) }
+}
+
+// When a step is started, each step before it in a sequence stands, or an alternative to that one
+// does. The alternatives before its own have been unwound.
+pub proof fn steps_wait_their_turn(run: Trace, earlier: Size, later: Size) {
+  spec plan = run.compiled.plan
+
+  require earlier < later < plan.entries.size
+  require latest_calls(run.compiled, run.rows).starts.has(later)
+
+  claim if plan.written_relation(earlier, later) == :sequence {
+    any other in 0..later {
+      run.stands(other)
+        and (other == earlier or plan.written_relation(earlier, other) == :alternatives)
+    }
+  }
+
+  claim if plan.written_relation(earlier, later) == :alternatives { run.is_clear(earlier) }
+
+  consistency.what_a_start_follows(plan, run.compiled.states[run.state], earlier, later)
+}
+
+// A run that ends as completed has carried out one path through the nesting. Every other step has
+// never started, has failed or has been undone.
+pub proof fn completed_means_one_path(run: Trace) {
+  require run.compiled.states[run.state].ending() is some(:completed)
+
+  spec plan = run.compiled.plan
+  spec stands = range_list(0, plan.entries.size).map(step => run.stands(step))
+  claim nesting.is_carried_out(plan.shape, 0, stands)
+  claim every step in 0..plan.entries.size { run.stands(step) != run.is_clear(step) }
+
+  consistency.completing(plan, run.compiled.states[run.state], stands)
+}

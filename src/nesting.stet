@@ -84,3 +84,20 @@ pub spec fn handover(shape: Shape, start: Int, failed: Int) -> Handover? {
   if kind != :alternatives or step_at(earlier, start, failed).is_retried { return none }
   Handover { start, end: middle, next: later }
 }
+
+// Whether just the steps of one path are done: every member of a sequence or a parallel group, and
+// one member of a group of alternatives, with nothing of the others.
+pub spec fn is_carried_out(shape: Shape, start: Int, is_done: [Bool]) -> Bool {
+  :pair(kind, earlier, later) = shape else return is_done.get(start) == true
+  middle = start + size(earlier)
+  if kind != :alternatives {
+    return is_carried_out(earlier, start, is_done) and is_carried_out(later, middle, is_done)
+  }
+
+  (is_carried_out(earlier, start, is_done) and is_untouched(later, middle, is_done))
+    or (is_untouched(earlier, start, is_done) and is_carried_out(later, middle, is_done))
+}
+
+pub spec fn is_untouched(shape: Shape, start: Int, is_done: [Bool]) -> Bool {
+  every step in start..start + size(shape) { is_done.get(step) == false }
+}

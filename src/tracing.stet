@@ -4,6 +4,7 @@ part guarantees, proofs/runs
 
 import ./consistency { may_succeed }
 import ./machine { Actions, Outcome, State }
+import ./nesting
 import ./plans { Plan }
 import ./rules { Standing }
 import ./transitions { Row, Table }
@@ -23,6 +24,8 @@ pub type Trace {
   claim @rows.count(row => transitions.is_success(row.outcome))
       + transitions.work_left(@compiled.plan, @compiled.states[@state], @compiled.plan.entries.size)
     <= 2 * @compiled.plan.entries.size
+  claim starts_in_order(@compiled, @rows, @compiled.states[@state])
+  claim spares_the_path(@rows, @compiled.states[@state])
   claim gives_one_turn(@compiled.plan, @rows, @compiled.states[@state])
 
   // A step that hasn't succeeded is never sent an undo.
@@ -38,6 +41,7 @@ pub type Trace {
 pub fn Trace.new(compiled: Table) -> Trace {
   claim result.rows.size == 0 and result.state == compiled.opening.next
 
+  proof opening_in_order(compiled)
   Trace { compiled, rows: [], state: compiled.opening.next }
 }
 
@@ -69,6 +73,8 @@ pub fn Trace.follow(edit self, outcome: Outcome) -> Bool {
 
   row = @compiled.rows[@state].first_where(row => row.outcome == outcome) else return false
   proof taking_a_row(@compiled, @state, row)
+  proof going_on_in_order(@compiled, @rows, @state, row)
+  proof sparing_the_path(self, row)
   @rows.push(row)
   @state = row.transition.next
   true
@@ -94,6 +100,23 @@ pub spec fn gives_one_turn(plan: Plan, rows: [Row], state: State) -> Bool {
   }
 }
 
+// Once a step has been started, the steps before it have had their turns.
+pub spec fn starts_in_order(compiled: Table, rows: [Row], state: State) -> Bool {
+  opaque
+
+  state.statuses.size == compiled.plan.entries.size
+    and every later in 0..compiled.plan.entries.size {
+      if starts_sent(compiled, rows, later) > 0 { consistency.is_past(compiled.plan, state, later) }
+    }
+}
+
+// A completed step that hasn't been given up has never been sent an undo.
+pub spec fn spares_the_path(rows: [Row], state: State) -> Bool {
+  opaque
+
+  every step, status in state.statuses { status != :completed or undos_sent(rows, step) == 0 }
+}
+
 pub spec fn latest_calls(compiled: Table, rows: [Row]) -> Actions {
   if rows.size == 0 { compiled.opening.actions } else { rows[rows.size - 1].transition.actions }
 }
@@ -101,6 +124,16 @@ pub spec fn latest_calls(compiled: Table, rows: [Row]) -> Actions {
 // Whether the step has been started, and has yet to answer.
 pub spec fn Trace.awaits(self, step: Size) -> Bool {
   starts_sent(@compiled, @rows, step) > successes(@rows, step) + failures(@rows, step)
+}
+
+// Whether the step has succeeded, and hasn't been sent an undo.
+pub spec fn Trace.stands(self, step: Size) -> Bool {
+  successes(@rows, step) > 0 and undos_sent(@rows, step) == 0
+}
+
+// Whether the step has never started, has failed or has been undone.
+pub spec fn Trace.is_clear(self, step: Size) -> Bool {
+  starts_sent(@compiled, @rows, step) == failures(@rows, step) + undos_done(@rows, step)
 }
 
 // Whether the step is irreversible, and has succeeded.

@@ -287,3 +287,79 @@ pub spec fn is_last(plan: Plan, state: State, step: Int) -> Bool {
     state.statuses[later] is :idle | :due or plan.written_relation(step, later) == :parallel
   }
 }
+
+pub proof fn running_step_is_past(plan: Plan, state: State, step: Int) {
+  require is_consistent(plan, state),
+    0 <= step < plan.entries.size,
+    state.statuses[step] == :running
+
+  claim is_past(plan, state, step)
+
+  prove every earlier in 0..step {
+    plan.written_relation(earlier, step) == :parallel or not may_succeed(plan, state, earlier)
+  } by {
+    prove every first in 0..earlier {
+      plan.written_relation(first, earlier) != :alternatives
+        or state.statuses[first] is :idle | :completed
+    } by {
+      plans.groups_nest(plan, first, earlier, step)
+    }
+  }
+}
+
+pub proof fn what_a_start_follows(plan: Plan, state: State, earlier: Int, later: Int) {
+  require is_consistent(plan, state), 0 <= earlier < later < plan.entries.size
+  require state.statuses[later] == :running
+
+  claim if plan.written_relation(earlier, later) == :sequence {
+    any other in 0..later {
+      state.statuses[other] == :completed
+        and (other == earlier or plan.written_relation(earlier, other) == :alternatives)
+    }
+  }
+
+  claim if plan.written_relation(earlier, later) == :alternatives {
+    state.statuses[earlier] == :idle
+  }
+
+  prove is_on_path(plan, state, earlier)
+  prove every other in 0..plan.entries.size {
+    if plan.written_relation(earlier, later) == :sequence
+        and is_chosen(state.statuses[other])
+        and plan.written_relation(min(other, earlier), max(other, earlier)) == :alternatives {
+      other < later
+        and state.statuses[other] == :completed
+        and plan.written_relation(earlier, other) == :alternatives
+    }
+  } by {
+    plans.relation_is_symmetric(plan, earlier, other)
+    plans.groups_nest(plan, other, earlier, later)
+    plans.groups_nest(plan, earlier, other, later)
+    plans.groups_nest(plan, earlier, later, other)
+  }
+}
+
+pub proof fn completing(plan: Plan, state: State, is_done: [Bool]) {
+  require is_consistent(plan, state),
+    state.ending() is some(:completed),
+    is_done.size == plan.entries.size
+  require every step in 0..plan.entries.size {
+    is_done[step] == (state.statuses[step] == :completed)
+  }
+
+  claim nesting.is_carried_out(plan.shape, 0, is_done)
+
+  prove every one in 0..plan.entries.size {
+    every other in 0..plan.entries.size {
+      nesting.relation(plan.shape, 0, one, other)
+        == plan.written_relation(min(other, one), max(other, one))
+    }
+  } by {
+    plans.relation_is_symmetric(plan, one, other)
+  }
+
+  prove nesting.size(plan.shape) == plan.entries.size
+  prove every step in 0..plan.entries.size { is_on_path(plan, state, step) }
+
+  nesting.one_path_is_carried_out(plan.shape, 0, is_done)
+}

@@ -23,3 +23,60 @@ proof fn taking_a_row(compiled: Table, at: Size, row: Row) {
   )
   prove consistency.keeps_irreversible(plan, next)
 }
+
+proof fn opening_in_order(compiled: Table) {
+  spec state = compiled.states[compiled.opening.next]
+  claim starts_in_order(compiled, [], state)
+
+  prove every step in compiled.opening.actions.starts {
+    step < state.statuses.size and consistency.is_past(compiled.plan, state, step)
+  } by {
+    consistency.running_step_is_past(compiled.plan, state, step)
+  }
+}
+
+proof fn going_on_in_order(compiled: Table, rows: [Row], at: Size, row: Row) {
+  require at < compiled.states.size,
+    compiled.rows[at].has(row),
+    row.transition.next < compiled.states.size
+  require starts_in_order(compiled, rows, compiled.states[at])
+
+  spec next = compiled.states[row.transition.next]
+  claim starts_in_order(compiled, rows + [row], next)
+
+  prove consistency.revives_nothing(compiled.plan, compiled.states[at], next)
+  prove rules.calls_are_in_flight(row.transition.actions, next)
+  prove every step in 0..compiled.plan.entries.size {
+    if starts_sent(compiled, rows + [row], step) > 0 {
+      consistency.is_past(compiled.plan, next, step)
+    }
+  } by {
+    if row.transition.actions.starts.has(step) {
+      consistency.running_step_is_past(compiled.plan, next, step)
+    } else {
+      prove consistency.is_past(compiled.plan, compiled.states[at], step)
+    }
+  }
+}
+
+proof fn sparing_the_path(run: Trace, row: Row) {
+  require run.compiled.rows[run.state].has(row), row.transition.next < run.compiled.states.size
+
+  spec next = run.compiled.states[row.transition.next]
+  claim spares_the_path(run.rows + [row], next)
+
+  state = run.compiled.states[run.state]
+  prove consistency.keeps_to_path(run.compiled.plan, state, row.outcome, next)
+  prove rules.calls_are_in_flight(row.transition.actions, next)
+  prove every step in 0..next.statuses.size {
+    next.statuses[step] != :completed or undos_sent(run.rows + [row], step) == 0
+  } by {
+    prove row.transition.actions.undos.count(each => each == step) == 0
+    if row.outcome == :succeeded(step) {
+      prove may_succeed(run.compiled.plan, state, step)
+      prove successes(run.rows, step) == 0
+    }
+
+    prove undos_sent(run.rows, step) == 0
+  }
+}

@@ -113,3 +113,32 @@ pub proof fn no_handover_means_no_alternative(shape: Shape, start: Int, failed: 
     }
   }
 }
+
+// A step is done exactly when no alternative to it is.
+pub spec fn is_one_path(shape: Shape, start: Int, is_done: [Bool]) -> Bool {
+  end = start + size(shape)
+  0 <= start and end <= is_done.size and every step in start..end {
+    is_done[step] != any other in start..end {
+      is_done[other] and other != step and relation(shape, start, step, other) == :alternatives
+    }
+  }
+}
+
+pub proof fn one_path_is_carried_out(shape: Shape, start: Int, is_done: [Bool]) {
+  require is_one_path(shape, start, is_done)
+
+  claim is_carried_out(shape, start, is_done)
+
+  if shape is :pair(kind, earlier, later) {
+    middle = start + size(earlier)
+    if kind != :alternatives {
+      one_path_is_carried_out(earlier, start, is_done)
+      one_path_is_carried_out(later, middle, is_done)
+    } else if is_untouched(later, middle, is_done) {
+      one_path_is_carried_out(earlier, start, is_done)
+    } else {
+      prove is_untouched(earlier, start, is_done)
+      one_path_is_carried_out(later, middle, is_done)
+    }
+  }
+}
