@@ -162,3 +162,68 @@ pub spec fn is_past(plan: Plan, state: State, step: Int) -> Bool {
     plan.written_relation(earlier, step) == :parallel or not may_succeed(plan, state, earlier)
   }
 }
+
+// A workflow begins by going forward, with the first of each group of alternatives.
+pub spec fn is_first_try(plan: Plan, state: State) -> Bool {
+  opaque
+
+  state.phase == :forward and every step, status in state.statuses {
+    not is_chosen(status)
+      or every earlier in 0..step { plan.written_relation(earlier, step) != :alternatives }
+  }
+}
+
+// It only changes its phase or its path for a reason.
+pub spec fn has_cause(plan: Plan, state: State, outcome: Outcome, next: State) -> Bool {
+  opaque
+
+  explains_phase(plan, state.phase, outcome, next.phase)
+    and next.statuses.size == state.statuses.size
+    and every step in 0..state.statuses.size {
+      if is_chosen(next.statuses[step]) and not is_chosen(state.statuses[step]) {
+        outcome is :failed(failed)
+          and state.statuses.get(failed) == :running
+          and takes_over(plan, failed, step)
+      }
+    }
+}
+
+pub spec fn explains_phase(plan: Plan, phase: Phase, outcome: Outcome, next: Phase) -> Bool {
+  match next {
+    :forward => phase == :forward and outcome != :cancel
+    :cancel_pending | :canceling => phase is :cancel_pending | :canceling or outcome == :cancel
+    :failing => phase == :failing or (outcome is :failed(step) and is_last_resort(plan, step))
+    :committed => true  // This one is explained by `keeps_irreversible`.
+  }
+}
+
+// The step can fail for good, and has no alternative after it.
+pub spec fn is_last_resort(plan: Plan, step: Size) -> Bool {
+  opaque
+
+  step < plan.entries.size
+    and not plan.entries[step].step.is_retried
+    and every later in step + 1..plan.entries.size {
+      plan.written_relation(step, later) != :alternatives
+    }
+}
+
+// The first step can fail for good, and the second is in the very next alternative to it.
+pub spec fn takes_over(plan: Plan, failed: Size, step: Int) -> Bool {
+  opaque
+
+  failed < step < plan.entries.size
+    and not plan.entries[failed].step.is_retried
+    and plan.written_relation(failed, step) == :alternatives
+    and every between in failed + 1..step {
+      plan.written_relation(failed, between) != :alternatives
+        or plan.written_relation(between, step) != :alternatives
+    }
+}
+
+// No step joins the chosen path.
+pub spec fn chooses_nothing(before: State, after: State) -> Bool {
+  after.statuses.size == before.statuses.size and every step in 0..before.statuses.size {
+    if is_chosen(after.statuses[step]) { is_chosen(before.statuses[step]) }
+  }
+}

@@ -110,3 +110,30 @@ pub proof fn completed_means_one_path(run: Trace) {
 
   consistency.completing(plan, run.compiled.states[run.state], stands)
 }
+
+// A step in a later alternative is only started after each earlier one has had a failure for good.
+pub proof fn alternatives_are_tried_in_order(run: Trace, earlier: Size, later: Size) {
+  spec plan = run.compiled.plan
+
+  require earlier < later < plan.entries.size,
+    plan.written_relation(earlier, later) == :alternatives
+  require latest_calls(run.compiled, run.rows).starts.has(later)
+
+  claim has_failed_beside(plan, run.rows, earlier, later)
+}
+
+// A run isn't unwound without a reason, and a cancel isn't ignored without one.
+pub proof fn every_ending_has_a_cause(run: Trace) {
+  spec plan = run.compiled.plan
+  spec ending = run.compiled.states[run.state].ending()
+  claim if ending is some(:failed) {
+    any step in 0..plan.entries.size {
+      failures(run.rows, step) > 0 and consistency.is_last_resort(plan, step)
+    }
+  }
+
+  claim if ending is some(:canceled) { cancels(run.rows) > 0 }
+  claim if ending is some(:completed) and cancels(run.rows) > 0 {
+    any step in 0..plan.entries.size { run.has_committed(step) }
+  }
+}

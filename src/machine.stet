@@ -1,6 +1,6 @@
 // What a running workflow does next, given one outcome. The table is a list of these answers.
 import ./plans { Plan }
-import ./consistency { is_consistent, keeps_to_path, revives_nothing }
+import ./consistency { chooses_nothing, has_cause, is_consistent, keeps_to_path, revives_nothing }
 import ./rules { can_happen, standing }
 import ./safety { has_hazard }
 
@@ -35,6 +35,7 @@ pub type Ending = completed | failed | canceled
 pub fn begin(plan: Plan) -> Move {
   claim rules.is_sound_opening(plan, result.actions, result.next)
   claim is_consistent(plan, result.next) and not rules.is_stuck(result.next)
+  claim consistency.is_first_try(plan, result.next)
   claim never panics
 
   proof plans.first_choice_is_one_path(plan)
@@ -49,6 +50,7 @@ pub fn advance(plan: Plan, state: State, outcome: Outcome) -> Move {
   claim rules.is_sound_move(plan, state, outcome, result.actions, result.next)
   claim is_consistent(plan, result.next) and not rules.is_stuck(result.next)
   claim keeps_to_path(plan, state, outcome, result.next)
+  claim has_cause(plan, state, outcome, result.next)
   claim never panics
 
   var next = state
@@ -93,6 +95,7 @@ pub fn State.ending(self) -> Ending? {
 fn State.record(edit self, plan: Plan, outcome: Outcome) {
   proved require not has_hazard(plan), is_consistent(plan, self), can_happen(self, outcome)
   claim is_consistent(plan, self) and keeps_to_path(plan, old self, outcome, self)
+  claim has_cause(plan, old self, outcome, self)
   claim every step in 0..@statuses.size {
     standing(self, step) == rules.standing_after(old self, outcome, step)
   }
@@ -126,6 +129,8 @@ fn State.decide_cancel(edit self, plan: Plan) {
   claim is_consistent(plan, self) and revives_nothing(plan, old self, self)
   claim every step in 0..@statuses.size { standing(self, step) == standing(old self, step) }
   claim if @phase == :cancel_pending { @statuses.has(:running) }
+  claim @phase == old @phase or (old @phase == :cancel_pending and @phase == :canceling)
+  claim chooses_nothing(old self, self)
   claim never panics
 
   if @phase == :cancel_pending and not @is_running_irreversible(plan) {
@@ -147,6 +152,7 @@ fn State.succeed(edit self, plan: Plan, step: Size) {
 fn State.record_failure(edit self, plan: Plan, step: Size) {
   proved require not has_hazard(plan), is_consistent(plan, self), standing(self, step) == :running
   claim is_consistent(plan, self) and keeps_to_path(plan, old self, :failed(step), self)
+  claim has_cause(plan, old self, :failed(step), self)
   claim every other in 0..@statuses.size {
     standing(self, other) == rules.standing_after(old self, :failed(step), other)
   }
@@ -168,6 +174,7 @@ fn State.record_failure(edit self, plan: Plan, step: Size) {
     proof consistency.falling_back(plan, old self, self, step, fallback)
   } else {
     proof consistency.failure_comes_first(plan, self, step)
+    proof plans.no_fallback_means_no_alternative(plan, step)
     @statuses[step] = :idle
     spec failed = self
     @unwind()
@@ -233,6 +240,7 @@ fn dispatch(plan: Plan, state: State) -> Move {
   proved require is_consistent(plan, state)
   proved require if state.phase == :cancel_pending { state.statuses.has(:running) }
   claim is_consistent(plan, result.next) and revives_nothing(plan, state, result.next)
+  claim result.next.phase == state.phase and chooses_nothing(state, result.next)
   claim not rules.is_stuck(result.next)
   claim never panics
   claim result.next.statuses.size == state.statuses.size

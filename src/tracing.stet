@@ -3,7 +3,7 @@
 part guarantees, proofs/runs
 
 import ./consistency { may_succeed }
-import ./machine { Actions, Outcome, State }
+import ./machine { Actions, Outcome, Phase, State }
 import ./nesting
 import ./plans { Plan }
 import ./rules { Standing }
@@ -26,6 +26,8 @@ pub type Trace {
     <= 2 * @compiled.plan.entries.size
   claim starts_in_order(@compiled, @rows, @compiled.states[@state])
   claim spares_the_path(@rows, @compiled.states[@state])
+  claim explains_phase(@compiled.plan, @rows, @compiled.states[@state].phase)
+  claim explains_path(@compiled.plan, @rows, @compiled.states[@state])
   claim gives_one_turn(@compiled.plan, @rows, @compiled.states[@state])
 
   // A step that hasn't succeeded is never sent an undo.
@@ -75,6 +77,8 @@ pub fn Trace.follow(edit self, outcome: Outcome) -> Bool {
   proof taking_a_row(@compiled, @state, row)
   proof going_on_in_order(@compiled, @rows, @state, row)
   proof sparing_the_path(self, row)
+  proof explaining_the_phase(self, row)
+  proof explaining_the_path(self, row)
   @rows.push(row)
   @state = row.transition.next
   true
@@ -115,6 +119,46 @@ pub spec fn spares_the_path(rows: [Row], state: State) -> Bool {
   opaque
 
   every step, status in state.statuses { status != :completed or undos_sent(rows, step) == 0 }
+}
+
+pub spec fn explains_phase(plan: Plan, rows: [Row], phase: Phase) -> Bool {
+  opaque
+
+  match phase {
+    :forward => cancels(rows) == 0
+    :cancel_pending | :canceling => cancels(rows) > 0
+    :failing => any step in 0..plan.entries.size {
+      failures(rows, step) > 0 and consistency.is_last_resort(plan, step)
+    }
+    :committed => true
+  }
+}
+
+pub spec fn explains_path(plan: Plan, rows: [Row], state: State) -> Bool {
+  opaque
+
+  state.statuses.size == plan.entries.size and every later in 0..plan.entries.size {
+    every earlier in 0..later {
+      if consistency.is_chosen(state.statuses[later])
+          and plan.written_relation(earlier, later) == :alternatives {
+        has_failed_beside(plan, rows, earlier, later)
+      }
+    }
+  }
+}
+
+// `earlier` and `later` are in two alternatives, and a step in that of `earlier` has failed for
+// good.
+pub spec fn has_failed_beside(plan: Plan, rows: [Row], earlier: Size, later: Size) -> Bool {
+  opaque
+
+  require later < plan.entries.size
+
+  any failed in 0..later {
+    final_failures(plan, rows, failed) > 0
+      and plan.written_relation(failed, later) == :alternatives
+      and (failed == earlier or plan.written_relation(failed, earlier) != :alternatives)
+  }
 }
 
 pub spec fn latest_calls(compiled: Table, rows: [Row]) -> Actions {
@@ -173,3 +217,5 @@ pub spec fn undos_done(rows: [Row], step: Size) -> Int {
 pub spec fn undos_failed(rows: [Row], step: Size) -> Int {
   rows.count(row => row.outcome == :undo_failed(step))
 }
+
+pub spec fn cancels(rows: [Row]) -> Int { rows.count(row => row.outcome == :cancel) }

@@ -15,6 +15,7 @@ pub type Table {
 }
   claim @rows.size == @states.size and @opening.next < @states.size
   claim rules.is_sound_opening(@plan, @opening.actions, @states[@opening.next])
+  claim consistency.is_first_try(@plan, @states[@opening.next])
   claim not has_hazard(@plan)
   claim are_consistent(@plan, @states)
   claim every at in 0..@states.size { are_sound(@plan, @states[at], @rows[at], @states) }
@@ -40,6 +41,7 @@ pub spec fn are_sound(plan: Plan, state: State, rows: [Row], states: [State]) ->
         states[row.transition.next],
       )
       and consistency.keeps_to_path(plan, state, row.outcome, states[row.transition.next])
+      and consistency.has_cause(plan, state, row.outcome, states[row.transition.next])
   }
 }
 
@@ -62,6 +64,7 @@ pub fn compile(safe: SafePlan) -> Table {
   while rows.size < states.size {
     invariant rows.size <= states.size and opening.next < states.size
     invariant are_consistent(plan, states.keys())
+    invariant consistency.is_first_try(plan, states.keys()[opening.next])
     invariant rules.is_sound_opening(plan, opening.actions, states.keys()[opening.next])
     invariant every at in 0..rows.size {
       are_sound(plan, states.keys()[at], rows[at], states.keys())

@@ -61,6 +61,7 @@ pub proof fn fallback_is_next_alternative(plan: Plan, failed: Int, fallback: Fal
   spec middle = fallback.abandoned.end
   spec end = fallback_end(plan, failed)
   claim start <= failed < middle < end <= plan.entries.size
+  claim every later in failed + 1..middle { plan.written_relation(failed, later) != :alternatives }
   claim is_first_path(plan, fallback.first_choice, middle, end)
   claim every one in start..middle {
     every other in middle..end { plan.written_relation(one, other) == :alternatives }

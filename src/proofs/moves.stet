@@ -7,7 +7,7 @@ pub proof fn beginning(plan: Plan, state: State) {
     state.statuses[step] == if plan.first_choice.has(step) { Status.due } else { :idle }
   }
 
-  claim is_consistent(plan, state)
+  claim is_consistent(plan, state) and is_first_try(plan, state)
 
   plans.first_choice_is_one_path(plan)
   prove tries_one_alternative(plan, state)
@@ -142,7 +142,7 @@ pub proof fn falling_back(
   plan: Plan,
   before: State,
   after: State,
-  failed: Int,
+  failed: Size,
   fallback: Fallback,
 ) {
   require not has_hazard(plan), is_consistent(plan, before), 0 <= failed < plan.entries.size
@@ -151,6 +151,7 @@ pub proof fn falling_back(
 
   claim is_consistent(plan, after) and revives_nothing(plan, before, after)
   claim not may_succeed(plan, after, failed)
+  claim every step in fallback.first_choice { takes_over(plan, failed, step) }
 
   plans.fallback_is_next_alternative(plan, failed, fallback)
   failure_comes_first(plan, before, failed)

@@ -80,3 +80,75 @@ proof fn sparing_the_path(run: Trace, row: Row) {
     prove undos_sent(run.rows, step) == 0
   }
 }
+
+proof fn explaining_the_phase(run: Trace, row: Row) {
+  require run.compiled.rows[run.state].has(row), row.transition.next < run.compiled.states.size
+
+  spec plan = run.compiled.plan
+  spec next = run.compiled.states[row.transition.next]
+  claim explains_phase(plan, run.rows + [row], next.phase)
+
+  prove consistency.has_cause(plan, run.compiled.states[run.state], row.outcome, next)
+  prove consistency.explains_phase(
+    plan,
+    run.compiled.states[run.state].phase,
+    row.outcome,
+    next.phase,
+  )
+}
+
+proof fn explaining_the_path(run: Trace, row: Row) {
+  require run.compiled.rows[run.state].has(row), row.transition.next < run.compiled.states.size
+
+  spec plan = run.compiled.plan
+  spec next = run.compiled.states[row.transition.next]
+  claim explains_path(plan, run.rows + [row], next)
+
+  state = run.compiled.states[run.state]
+  prove consistency.has_cause(plan, state, row.outcome, next)
+  prove every later in 0..plan.entries.size {
+    every earlier in 0..later {
+      if consistency.is_chosen(next.statuses[later])
+          and plan.written_relation(earlier, later) == :alternatives {
+        has_failed_beside(plan, run.rows + [row], earlier, later)
+      }
+    }
+  } by {
+    if consistency.is_chosen(state.statuses[later]) {
+      failure_is_remembered(plan, run.rows, row, earlier, later, later)
+    } else if row.outcome is :failed(failed) {
+      prove consistency.takes_over(plan, failed, later)
+      if earlier < failed and plan.written_relation(earlier, failed) == :alternatives {
+        failure_is_remembered(plan, run.rows, row, earlier, failed, later)
+      } else {
+        plans.relation_is_symmetric(plan, earlier, failed)
+        prove final_failures(plan, run.rows + [row], failed) > 0
+      }
+    }
+  }
+}
+
+// A failure that led to `tried` also accounts for the alternatives after it.
+proof fn failure_is_remembered(
+  plan: Plan,
+  rows: [Row],
+  row: Row,
+  earlier: Size,
+  tried: Size,
+  later: Size,
+) {
+  require tried <= later < plan.entries.size, has_failed_beside(plan, rows, earlier, tried)
+  require tried == later or plan.written_relation(tried, later) == :alternatives
+
+  claim has_failed_beside(plan, rows + [row], earlier, later)
+
+  prove every failed in 0..tried {
+    if final_failures(plan, rows, failed) > 0
+        and plan.written_relation(failed, tried) == :alternatives {
+      final_failures(plan, rows + [row], failed) > 0
+        and plan.written_relation(failed, later) == :alternatives
+    }
+  } by {
+    plans.groups_nest(plan, failed, tried, later)
+  }
+}

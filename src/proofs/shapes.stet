@@ -64,6 +64,7 @@ pub proof fn handover_is_between_neighbors(shape: Shape, start: Int, failed: Int
 
   spec next_end = to.end + size(to.next)
   claim start <= to.start <= failed < to.end and next_end <= start + size(shape)
+  claim every later in failed + 1..to.end { relation(shape, start, failed, later) != :alternatives }
   claim every inside in to.start..next_end {
     every outside in start..to.start {
       relation(shape, start, outside, inside) == relation(shape, start, outside, failed)
@@ -92,6 +93,8 @@ pub proof fn handover_is_between_neighbors(shape: Shape, start: Int, failed: Int
       handover_is_between_neighbors(later, middle, failed, to)
     } else if handover(earlier, start, failed) is not none {
       handover_is_between_neighbors(earlier, start, failed, to)
+    } else {
+      no_handover_means_no_alternative(earlier, start, failed)
     }
   }
 }
