@@ -57,6 +57,8 @@ pub fn Trace.follow(edit self, outcome: Outcome) -> Bool {
     @rows.size == (old @rows).size + 1
       and (old @rows).is_prefix_of(@rows)
       and @rows[@rows.size - 1].outcome == outcome
+      and @compiled.rows[old @state].has(@rows[@rows.size - 1])
+      and @state == @rows[@rows.size - 1].transition.next
   } else {
     @rows == old @rows and @state == old @state
   }
