@@ -108,18 +108,9 @@ fn State.record(edit self, plan: Plan, outcome: Outcome) {
       proof consistency.answering(plan, old self, self, step)
     }
     :failed(step) => @record_failure(plan, step)
-    :undone(step) => {
-      @statuses[step] = :idle
-      proof consistency.answering(plan, old self, self, step)
-    }
-    :undo_failed(step) => {
-      @statuses[step] = :owed
-      proof consistency.answering(plan, old self, self, step)
-    }
-    :cancel => if @phase == :forward {
-      @phase = :cancel_pending
-      proof consistency.asking_to_cancel(plan, old self, self)
-    }
+    :undone(step) => @statuses[step] = :idle
+    :undo_failed(step) => @statuses[step] = :owed
+    :cancel => if @phase == :forward { @phase = :cancel_pending }
   }
 }
 
@@ -162,10 +153,8 @@ fn State.record_failure(edit self, plan: Plan, step: Size) {
   entry = plan.entries[step]
   if @statuses[step] == :draining {
     @statuses[step] = :idle
-    proof consistency.answering(plan, old self, self, step)
   } else if entry.step.is_retried {
     @statuses[step] = :due
-    proof consistency.answering(plan, old self, self, step)
   } else if entry.fallback is some(fallback) {
     proof consistency.fallback_is_untouched(plan, self, step, fallback)
     @statuses[step] = :idle
@@ -176,10 +165,7 @@ fn State.record_failure(edit self, plan: Plan, step: Size) {
     proof consistency.failure_comes_first(plan, self, step)
     proof plans.no_fallback_means_no_alternative(plan, step)
     @statuses[step] = :idle
-    spec failed = self
     @unwind()
-    proof consistency.unwinding(plan, failed, self)
-    prove revives_nothing(plan, old self, self)
   }
 }
 
@@ -208,7 +194,6 @@ fn State.schedule(edit self, steps: [Size]) {
   claim never panics
 
   for at, step in steps {
-    invariant @statuses.size == (old @statuses).size
     invariant every other in 0..@statuses.size {
       @statuses[other] == if steps[..at].has(other) { Status.due } else { (old @statuses)[other] }
     }
@@ -254,7 +239,6 @@ fn dispatch(plan: Plan, state: State) -> Move {
 
   var next = state, starts = List<Size>(), undos = List<Size>()
   for step, status in state.statuses {
-    invariant next.phase == state.phase and next.statuses.size == state.statuses.size
     invariant every other in 0..state.statuses.size {
       next.statuses[other]
         == if other < step {
@@ -262,22 +246,6 @@ fn dispatch(plan: Plan, state: State) -> Move {
         } else {
           state.statuses[other]
         }
-    }
-
-    invariant starts.size + undos.size <= step
-    invariant every other in starts { other < step and next.statuses[other] == :running }
-    invariant every other in 0..state.statuses.size {
-      starts.count(each => each == other)
-        == Int(state.statuses[other] == :due and next.statuses[other] == :running)
-    }
-
-    invariant every other in 0..state.statuses.size {
-      undos.count(each => each == other)
-        == Int(state.statuses[other] == :owed and next.statuses[other] == :undoing)
-    }
-
-    invariant every other in undos {
-      other < step and state.statuses[other] == :owed and consistency.is_last(plan, state, other)
     }
 
     if status == :due and can_start(plan, state, step) {

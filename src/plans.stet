@@ -116,9 +116,7 @@ fn Draft.add(edit self, node: Node) -> List<Size> {
       }
 
       group = Group { kind, steps: Span { start, end: @entries.size } }
-      spec before = @entries
       enclose(edit @entries, group)
-      proof closing_a_group(before, @entries, shape_of(node), group)
       first_choice
     }
   }
@@ -139,7 +137,6 @@ fn Draft.add_all(edit self, kind: ProofOnly<Kind>, members: Members) -> List<Siz
 
   var first_choice = List<Size>()
   for at, member in members {
-    invariant (old @entries).is_prefix_of(@entries)
     invariant if at == 0 { @entries.size == start and first_choice.size == 0 }
     invariant if at > 0 {
       is_flat_form(@entries, shape_of_first(kind, members, at), start, kind)
@@ -149,14 +146,7 @@ fn Draft.add_all(edit self, kind: ProofOnly<Kind>, members: Members) -> List<Siz
       first_choice == nesting.first_choice(shape_of_first(kind, members, at), start)
     }
 
-    spec before = @entries
     first_choice.append(@add(member))
-    proof if at == 0 {
-      opening_a_group(@entries, shape_of(member), start, kind)
-    } else {
-      so_far = shape_of_first(kind, members, at)
-      adding_a_member(before, @entries, kind, so_far, shape_of(member), start)
-    }
   }
 
   first_choice
@@ -171,11 +161,9 @@ fn Draft.add_alternatives(edit self, members: Members) -> List<Size> {
   start = @entries.size
   var latest = start  // The failures of the alternatives before this one are already covered.
   first_choice = @add(members[0])
-  proof opening_a_group(@entries, shape_of(members[0]), start, :alternatives)
   for at in 1..members.size {
     spec so_far = shape_of_first(:alternatives, members, at)
 
-    invariant (old @entries).is_prefix_of(@entries) and start <= latest <= @entries.size
     invariant is_flat_form(@entries, so_far, start, :alternatives)
     invariant first_choice == nesting.first_choice(so_far, start)
     invariant every covered in start..latest { not @entries[covered].fails_outward() }
@@ -187,11 +175,8 @@ fn Draft.add_alternatives(edit self, members: Members) -> List<Size> {
       continue
     }
 
-    spec before = @entries
     fallback = Fallback { abandoned, first_choice: @add(members[at]) }
-    spec added = @entries
     cover(edit @entries, latest, fallback)
-    proof adding_an_alternative(before, added, @entries, so_far, shape_of(members[at]), fallback)
     latest = abandoned.end
   }
 

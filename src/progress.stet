@@ -60,7 +60,6 @@ proof fn has_a_success(compiled: Table, at: Size) {
   claim any row in compiled.rows[at] { is_success(row.outcome) }
 
   state = compiled.states[at]
-  prove not rules.is_stuck(state)
   if state.statuses.find_where(status => status is :running | :draining | :undoing) is some(step) {
     prove rules.can_happen(state, :succeeded(step)) or rules.can_happen(state, :undone(step))
   }

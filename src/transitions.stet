@@ -63,7 +63,6 @@ pub fn compile(safe: SafePlan) -> Table {
   opening = link(edit states, machine.begin(plan))
   while rows.size < states.size {
     invariant rows.size <= states.size and opening.next < states.size
-    invariant are_consistent(plan, states.keys())
     invariant consistency.is_first_try(plan, states.keys()[opening.next])
     invariant rules.is_sound_opening(plan, opening.actions, states.keys()[opening.next])
     invariant every at in 0..rows.size {
@@ -90,7 +89,6 @@ fn rows_for(plan: Plan, state: State, edit states: Set<State>) -> List<Row> {
   outcomes = state.possible_outcomes()
   var rows = List<Row>()
   for at, outcome in outcomes {
-    invariant are_consistent(plan, states.keys())
     invariant rows.size == at and every done in 0..at { rows[done].outcome == outcomes[done] }
 
     rows.push(Row { outcome, transition: link(edit states, machine.advance(plan, state, outcome)) })

@@ -79,7 +79,6 @@ pub proof fn fallback_is_next_alternative(plan: Plan, failed: Int, fallback: Fal
     }
   }
 
-  prove has_fallback(fallback, nesting.handover(plan.shape, 0, failed))
   if nesting.handover(plan.shape, 0, failed) is some(to) {
     nesting.handover_is_between_neighbors(plan.shape, 0, failed, to)
     nesting.first_choice_is_one_path(to.next, to.end)

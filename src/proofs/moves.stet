@@ -10,12 +10,7 @@ pub proof fn beginning(plan: Plan, state: State) {
   claim is_consistent(plan, state) and is_first_try(plan, state)
 
   plans.first_choice_is_one_path(plan)
-  prove tries_one_alternative(plan, state)
   prove keeps_order(plan, state)
-  prove every step in 0..plan.entries.size { is_on_path(plan, state, step) }
-  prove has_whole_path(plan, state)
-  prove keeps_irreversible(plan, state)
-  prove unwinds_before_irreversible(plan, state)
 }
 
 // An answer that leaves the path as it was.
@@ -37,36 +32,6 @@ pub proof fn answering(plan: Plan, before: State, after: State, step: Int) {
 
   claim is_consistent(plan, after) and revives_nothing(plan, before, after)
   claim after.statuses[step] == :due or not may_succeed(plan, after, step)
-
-  prove every other in 0..plan.entries.size {
-    if may_succeed(plan, after, other) { may_succeed(plan, before, other) }
-  }
-
-  prove tries_one_alternative(plan, after)
-  prove keeps_order(plan, after)
-  prove every other in 0..plan.entries.size {
-    if is_on_path(plan, before, other) { is_on_path(plan, after, other) }
-  }
-
-  prove has_whole_path(plan, after)
-  prove if before.statuses[step] == :running { may_succeed(plan, before, step) }
-  prove keeps_irreversible(plan, after)
-  prove unwinds_before_irreversible(plan, after)
-}
-
-pub proof fn asking_to_cancel(plan: Plan, before: State, after: State) {
-  require is_consistent(plan, before), after.statuses == before.statuses
-  require before.phase == :forward, after.phase == :cancel_pending
-
-  claim is_consistent(plan, after) and revives_nothing(plan, before, after)
-
-  prove every step in 0..plan.entries.size {
-    may_succeed(plan, after, step) == may_succeed(plan, before, step)
-  }
-
-  prove every step in 0..plan.entries.size {
-    is_on_path(plan, after, step) == is_on_path(plan, before, step)
-  }
 }
 
 // This is what refusing a workflow is for.
@@ -87,6 +52,8 @@ pub proof fn failure_comes_first(plan: Plan, state: State, fallible: Int) {
     }
   } by {
     plans.relation_is_symmetric(plan, step, fallible)
+
+    // So `step` is after `fallible`, and waits for it, or is in an alternative that was given up.
     prove not is_hazard(plan, fallible, step)
   }
 }
@@ -158,13 +125,13 @@ pub proof fn falling_back(
   start = fallback.abandoned.start
   middle = fallback.abandoned.end
   end = plans.fallback_end(plan, failed)
+
+  // The next alternative hasn't been tried, so choosing it starts nothing a second time.
   prove every step in middle..end { before.statuses[step] == :idle }
   prove every step in 0..plan.entries.size {
     if may_succeed(plan, after, step) { may_succeed(plan, before, step) }
   }
 
-  prove tries_one_alternative(plan, after)
-  prove keeps_order(plan, after)
   prove every step in 0..plan.entries.size { is_on_path(plan, after, step) } by {
     prove is_on_path(plan, before, step)
     prove after.statuses[middle] == :due
@@ -175,19 +142,14 @@ pub proof fn falling_back(
     } else if step >= end {
       prove plan.written_relation(middle, step) == plan.written_relation(failed, step)
     }
-
-    cases step < start, step < middle, step < end
   }
 
-  prove has_whole_path(plan, after)
-  prove keeps_irreversible(plan, after)
   prove every step in 0..plan.entries.size {
     if plan.entries[step].step.undo is none and may_succeed(plan, after, step) {
       step >= middle and plan.written_relation(failed, step) != :parallel
     }
   } by {
     plans.relation_is_symmetric(plan, step, failed)
-    prove not is_hazard(plan, failed, step)
     prove every earlier in 0..step {
       if plan.written_relation(earlier, step) == :alternatives
           and step < failed
@@ -198,8 +160,6 @@ pub proof fn falling_back(
       plans.groups_nest(plan, earlier, step, failed)
     }
   }
-
-  prove unwinds_before_irreversible(plan, after)
 }
 
 pub spec fn dispatched(plan: Plan, state: State, step: Int) -> Status {
@@ -233,28 +193,12 @@ pub proof fn dispatching(plan: Plan, before: State, after: State) {
   claim not rules.is_stuck(after)
 
   if every step in 0..plan.entries.size { rules.standing(after, step) is :clear | :completed } {
-    prove every step in 0..plan.entries.size {
-      after.statuses[step] == before.statuses[step]
-        and after.statuses[step] is :idle | :due | :completed | :owed
-    }
-
     resting(plan, before)
-    prove after == before
   }
 
-  prove every step in 0..plan.entries.size {
-    if may_succeed(plan, after, step) { may_succeed(plan, before, step) }
-  }
-
-  prove tries_one_alternative(plan, after)
-  prove keeps_order(plan, after)
   prove every step in 0..plan.entries.size {
     if is_on_path(plan, before, step) { is_on_path(plan, after, step) }
   }
-
-  prove has_whole_path(plan, after)
-  prove keeps_irreversible(plan, after)
-  prove unwinds_before_irreversible(plan, after)
 }
 
 // With no call in flight, the last step that's owed could be undone, or else the first that's due
@@ -323,7 +267,6 @@ pub proof fn what_a_start_follows(plan: Plan, state: State, earlier: Int, later:
     state.statuses[earlier] == :idle
   }
 
-  prove is_on_path(plan, state, earlier)
   prove every other in 0..plan.entries.size {
     if plan.written_relation(earlier, later) == :sequence
         and is_chosen(state.statuses[other])
@@ -358,9 +301,6 @@ pub proof fn completing(plan: Plan, state: State, is_done: [Bool]) {
   } by {
     plans.relation_is_symmetric(plan, one, other)
   }
-
-  prove nesting.size(plan.shape) == plan.entries.size
-  prove every step in 0..plan.entries.size { is_on_path(plan, state, step) }
 
   nesting.one_path_is_carried_out(plan.shape, 0, is_done)
 }

@@ -21,7 +21,6 @@ proof fn taking_a_row(compiled: Table, at: Size, row: Row) {
   transitions.work_never_grows(
     plan, state, row.outcome, row.transition.actions, next, plan.entries.size,
   )
-  prove consistency.keeps_irreversible(plan, next)
 }
 
 proof fn opening_in_order(compiled: Table) {
@@ -53,8 +52,6 @@ proof fn going_on_in_order(compiled: Table, rows: [Row], at: Size, row: Row) {
   } by {
     if row.transition.actions.starts.has(step) {
       consistency.running_step_is_past(compiled.plan, next, step)
-    } else {
-      prove consistency.is_past(compiled.plan, compiled.states[at], step)
     }
   }
 }

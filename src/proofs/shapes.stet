@@ -140,7 +140,6 @@ pub proof fn one_path_is_carried_out(shape: Shape, start: Int, is_done: [Bool]) 
     } else if is_untouched(later, middle, is_done) {
       one_path_is_carried_out(earlier, start, is_done)
     } else {
-      prove is_untouched(earlier, start, is_done)
       one_path_is_carried_out(later, middle, is_done)
     }
   }
