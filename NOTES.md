@@ -10,11 +10,13 @@
 
 ## Rules that must always hold
 1. A step that didn't succeed is never undone.
-2. Unwinding undoes each completed step once: none twice, and none is left behind.
+2. Unwinding undoes each completed step once: none twice, and none is left behind. No step succeeds twice.
 3. Steps in a sequence are undone in reverse order, and only after the branches still in flight have answered.
 4. A workflow is refused if a step that can fail for good may finish after an irreversible one.
 5. Once an irreversible step has succeeded, the workflow is never unwound.
-6. A claim is never stranded. Every state has a row for each outcome that can come, and has a call in flight or is an ending.
+6. A claim is never stranded. Every state has a row for each outcome that can come, and has a call in flight or is an ending. From every state, an ending can be reached.
+7. A step starts only after those before it in a sequence, and an alternative only after those before it have failed and been unwound.
+8. A run that ends as `completed` has done every step on one path, and has left nothing of another alternative standing.
 
 ## Other rules
 - A cancel that comes while the workflow is already failing changes nothing, and the ending is `failed`. If the cancel came first, the ending is `canceled`.

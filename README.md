@@ -49,16 +49,37 @@ A trace prints the rows that its outcomes take. There, a bare `ok` or `fail` is 
 
 A flat table has to remember what to undo, so it about triples with each branch of a parallel group, and doubles with each two-way choice in a sequence. Six parallel steps make 13,000 rows. Twelve make 18 million, in about 11 s and 2 GB, and a few more won't fit in memory. `trace` builds the whole table too.
 
-## What's proved, checked and tested
+## What's proved and what's tested
 
-**Proved,** for every table and every list of outcomes:
-- A step that hasn't succeeded is never sent an undo.
-- A step is sent at most one undo for each success, and another only after an undo has failed.
+**Proved,** for every workflow that's accepted and every list of outcomes. Most of these are stated in src/guarantees.stet and src/tracing.stet.
+
+Unwinding:
+- A step that hasn't succeeded is never sent an undo, and nor is an irreversible one.
+- A step succeeds at most once and is undone at most once. It's only started again after a failure, if it's marked `retry`, and its undo is only sent again after that has failed.
 - A run that ends as `failed` or `canceled` has undone every step that succeeded, and has no call in flight.
 - When a step's undo is sent, each step after it in a sequence has never started, has failed or has been undone.
-- Every state has a row for each answer to a call in flight, and for a cancel while there's such a call.
+
+Going forward:
+- A step only starts when each step before it in a sequence has succeeded, or an alternative to that step has, and hasn't been sent an undo. None of the steps before it is ever in flight again.
+- An alternative only starts when each one before it has had a step fail for good, and has been unwound.
+- In a run that ends as `completed`, every member of a sequence or a parallel group on its path has succeeded, and just one member of each group of alternatives. None of those steps was sent an undo, and every other step has never started, has failed or has been undone.
+
+Irreversible steps:
 - A workflow is refused exactly when a step without `retry` comes after an irreversible one in a sequence, or is in parallel with one. Alternatives that can never be tried don't count.
+- Once an irreversible step has succeeded, no undo is sent or in flight, only `retry` steps are in flight, and the only ending is `completed`.
 
-**Checked in every state, each time a table is built:** no irreversible step is given up or undone, and each state has a call in flight or is an ending.
+Endings:
+- Every state is an ending or has a call in flight. It has a row for each answer to such a call, and for a cancel while there is one.
+- A run of n steps has at most 2n successes, counting undos. From any state, it ends if its calls go on to succeed, in whatever order.
+- A run only ends as `failed` if a step with no alternative after it has failed for good, and as `canceled` if a cancel came. After a cancel, it only ends as `completed` if an irreversible step has succeeded.
 
-**Only tested:** reading the workflow, working out from its nesting which steps are in sequence, in parallel or never tried, the forward order, the choice of alternative, what a cancel does, and the printed text. The tests compare the printed table with an independent interpreter along every path, for all workflows of three steps and random ones of up to six. They also check that those workflows are refused exactly when some run has a step that can fail for good finish after an irreversible one.
+**Where the proofs stop.** They begin at the tree that the parser returns, whose meaning is given in src/nesting.stet, and end at the table in memory. So "in a sequence", "in parallel" and "alternative" mean what the nesting says, and flattening it is proved. `check` builds no table, but all of the above holds for whatever it accepts. Working out a row is proved never to panic. It isn't proved that flattening and building the table finish, and a table may not fit in memory. No rule is left to a check at run time.
+
+**Only tested:**
+- Reading the workflow and the limit on nesting, the warnings, which steps a refusal names, the printed text, and how `trace` reads its outcomes.
+- That a call is made as early as it can be, so that parallel branches really do overlap.
+- When a cancel is pending, goes ahead or is reported as refused, and whether a run with both a cancel and a failure ends as `failed` or `canceled`.
+- That a failure gives up no more than it has to, so that an alternative isn't abandoned while one inside it could still take over.
+- That each refused workflow really has a run in which a step can fail for good after an irreversible one.
+
+The tests compare the printed table and the refusals with an independent interpreter along every path, for all workflows of three steps and random ones of up to six. Random workflows of up to 40 steps are compared along random paths.
