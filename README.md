@@ -73,7 +73,7 @@ Endings:
 - A run of n steps has at most 2n successes, counting undos. From any state, it ends if its calls go on to succeed, in whatever order.
 - A run only ends as `failed` if a step with no alternative after it has failed for good, and as `canceled` if a cancel came. After a cancel, it only ends as `completed` if an irreversible step has succeeded.
 
-**Where the proofs stop.** They begin at the tree that the parser returns, whose meaning is given in src/nesting.stet, and end at the table in memory. So "in a sequence", "in parallel" and "alternative" mean what the nesting says, and flattening it is proved. `check` builds no table, but all of the above holds for whatever it accepts. Working out a row is proved never to panic. It isn't proved that flattening and building the table finish, and a table may not fit in memory. No rule is left to a check at run time.
+**Where the proofs stop.** They begin at the tree that the parser returns, whose meaning is given in src/nesting.stet, and end at the table in memory. So "in a sequence", "in parallel" and "alternative" mean what the nesting says, and flattening it is proved. `check` builds no table, but all of the above holds for whatever it accepts. Working out a row is proved never to panic. It isn't proved that flattening and building the table finish, and a table may not fit in memory. None of these rules rests on a check at run time.
 
 **Only tested:**
 - Reading the workflow and the limit on nesting, the warnings, which steps a refusal names, the printed text, and how `trace` reads its outcomes.
