@@ -26,6 +26,13 @@ test "a mistake in the workflow exits with 1, and says where it is" with scenari
   })
 }
 
+test "a comment that ends in a lone CR doesn't hide the step after it" with scenarios {
+  with_tool(() => {
+    expect run_command("check -", input: "step pay irreversible # final\rstep book undo unbook\r")
+      == rejected("-:1:30: a line has to end with LF or CR LF")
+  })
+}
+
 test "a missing file or a wrong command exits with 2" with scenarios {
   with_tool(() => {
     expect run_command("check x")
