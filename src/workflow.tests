@@ -1,4 +1,5 @@
 import random
+import extra/ucd/breaks
 
 test "steps and groups are read in order" {
   text = """
@@ -55,6 +56,25 @@ test "a workflow is read as it was written" (seed: u64) {
   var author = Author { rng: random.new(seed) }
   written = author.members(4)
   expect parse(author.text) == written
+}
+
+fn ends_a_line(c: Char) -> Bool {
+  breaks.line_segments("a{c}b").list().count(segment => segment.break_kind == :mandatory) > 1
+}
+
+// Unicode's own tables say where a reader may see a new line.
+test "whatever character a comment holds, it hides no later line" {
+  set_time_limit(120s)
+  var misread = List<Text>()
+  for code in 0..=0x10ffff {
+    c = Char.of(u32(code)) else continue
+    text = "step a irreversible # note{c}step b irreversible"
+    steps_read = parse(text).size catch _ { 0 }
+    expected = if c == '\n' { 2 } else if ends_a_line(c) { 0 } else { 1 }
+    if steps_read != expected { misread.push("U+{code.hex(4)}") }
+  }
+
+  expect misread == []
 }
 
 fn mistake_in(text: Str) -> Text {
