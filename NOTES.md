@@ -24,5 +24,6 @@
 - A `retry` step that fails after it has been given up isn't started again.
 - Names are ASCII letters, digits, `_`, `-` and `.`, begin with a letter, and aren't keywords. No two steps or undo actions share one.
 - A group can't be empty.
+- A line ends with LF or CR LF. Any other line break, such as a lone CR, a form feed or U+2028, is a mistake, even in a comment.
 - Nesting is limited to 1,000 levels, and the top level is the first. So a step can be inside 999 groups, and one inside 1,000 is a mistake.
 - An alternative after one that can't fail gets a warning. It's left out of the table, and isn't a reason to refuse the workflow.

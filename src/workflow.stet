@@ -1,5 +1,6 @@
 // A workflow as its author wrote it, and the parser for that text.
 import scan
+import unicode
 
 pub type Node = step(Step) | group(Kind, Members)
 pub type Kind = sequence | parallel | alternatives
@@ -23,6 +24,10 @@ pub fn parse(text: Str) -> Members {
     lines: scan.LineIndex.new(text),
   }
 
+  if find_odd_line_break(text) is some(at) {
+    fail parser.input.error_at(at, "a line has to end with LF or CR LF")
+  }
+
   var nodes = List<Node>()
   while parser.input.skip_to_token() is not none {
     nodes.push(parser.node() catch TooDeep(_) {
@@ -31,6 +36,16 @@ pub fn parse(text: Str) -> Members {
   }
 
   Members.of(nodes) else fail parser.input.error("a workflow needs at least one step")
+}
+
+// Some editors begin a new line at these and some don't, so it's unclear where a comment would end.
+fn find_odd_line_break(text: Str) -> Size? {
+  for (at, c) in unicode.char_indices(text) {
+    if c is '\u{b}' | '\u{c}' | '\u{85}' | '\u{2028}' | '\u{2029}' { return at }
+    if c == '\r' and text.get(at + 1) != '\n' { return at }
+  }
+
+  none
 }
 
 const name_bytes = ascii_set_where(c => c.is_letter() or c.is_digit() or c is '_' | '-' | '.')

@@ -95,6 +95,7 @@ test mistake_in {
   "step a undo a"                            => "1:13 a is already used on line 1"
   "parallel \{ }"                            => "1:1 a group needs at least one step"
   "parallel \{ step a undo b\n"              => "1:1 this group is never closed"
+  "step a undo b\rstep c irreversible"       => "1:14 a line has to end with LF or CR LF"
   "step a undo b\r\nstep c irreversible\r\n" => "none"
 }
 
