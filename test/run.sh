@@ -37,3 +37,8 @@ expect_text err 'no such file or folder'
 
 expect_exit 0 "$PROGRAM" --help
 expect_text out usage
+
+to_full_disk() { "$@" > /dev/full; }
+
+expect_exit 2 to_full_disk "$PROGRAM" check one.flow
+expect_text err 'the disk is full'
