@@ -39,6 +39,12 @@ expect_exit 0 "$PROGRAM" --help
 expect_text out usage
 
 to_full_disk() { "$@" > /dev/full; }
+to_nowhere() { "$@" >&-; }
 
-expect_exit 2 to_full_disk "$PROGRAM" check one.flow
-expect_text err 'the disk is full'
+# Whatever a command prints, it says so if that's lost.
+for arguments in 'check one.flow' 'table one.flow' 'trace one.flow ok' --help 'trace --help'; do
+  expect_exit 2 to_full_disk "$PROGRAM" $arguments
+  expect_text err 'the disk is full'
+  expect_exit 2 to_nowhere "$PROGRAM" $arguments
+  expect_text err 'standard output'
+done
