@@ -7,7 +7,7 @@ Compiles a nested workflow, whose steps have undo actions, into a flat transitio
     tmp/claimflow table examples/claim.flow
     tmp/claimflow trace examples/claim.flow ok ok fail cancel
 
-A file named `-` is standard input. The exit code is 1 if the workflow is malformed or refused, or an outcome doesn't fit, and 2 for a wrong command line or a failure to read or write.
+A file named `-` is standard input. The exit code is 1 if the workflow is malformed or refused, or an outcome doesn't fit, and 2 for a wrong command line or a failure to read or write. It's 141 if the reader of a pipe stops early, as `head` does.
 
 ## Writing a workflow
 

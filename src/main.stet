@@ -56,7 +56,7 @@ fn run(command: Command) {
   match command {
     :check(file) => {
       _ = load(file)
-      Console.print("accepted")
+      io.with_stdout(add => add("accepted\n"))
     }
     :table(file) => {
       compiled = transitions.compile(load(file))
@@ -66,8 +66,20 @@ fn run(command: Command) {
   }
 }
 
+// cli can print the help itself, but couldn't report a failed write.
+fn print_help(lines: [LogLine]) -> u8 {
+  io.with_stdout(add => for line in lines { add("{line}\n") }) catch e {
+    return io.report(2, "claimflow: {e}")
+  }
+
+  0
+}
+
 fn main() -> u8 {
-  command = cli.read<Command>("claimflow") catch e { return cli.report(e) }
+  command = cli.read<Command>("claimflow", prints_help: false) catch e {
+    return if e.reason == :help { print_help(e.help) } else { cli.report(e) }
+  }
+
   run(command) catch failure {
     match failure {
       Rejected(rejected) => {
