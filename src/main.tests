@@ -44,9 +44,10 @@ test "a missing file or a wrong command exits with 2" with scenarios {
 
 test "an alternative that can never be tried gets a warning" with scenarios {
   with_tool(() => {
-    expect run_command("check -", input: source("alt( a* b )")) == CommandResult {
+    expect run_command("check -", input: source("alt( a* b c )")) == CommandResult {
       stdout: "accepted\n",
-      stderr: "-:3: warning: b never runs, since an earlier alternative can't fail\n",
+      stderr: "-:3: warning: b never runs, since an earlier alternative can't fail\n"
+        + "-:4: warning: c never runs, since an earlier alternative can't fail\n",
     }
   })
 }

@@ -38,6 +38,13 @@ pub fn Model.has_irreversible(self, stage: Stage) -> Bool {
   @task.steps().any(step => step.is_irreversible and step.stage == stage)
 }
 
+pub fn Model.phase(self) -> Str {
+  if @has_irreversible(:succeeded) { return "committed" }
+  if @is_canceled { return "canceling" }
+  if @wants_cancel { return "cancel_pending" }
+  if @task.is_lost() { "failing" } else { "forward" }
+}
+
 // Returns the names of the calls to make, and "refuse" if a cancel is refused.
 pub fn Model.hear(edit self, outcome: Str) -> List<Text> {
   if outcome == "cancel" and not @task.is_lost() { @wants_cancel = true }

@@ -6,29 +6,35 @@ import ./model { Model, Task }
 import ./safety
 import ./transitions
 
-data PrintedRow { outcome: Text, next: Text, calls: List<Text> }
+data PrintedRow { phase: Text, outcome: Text, next: Text, actions: List<Text> }
 
 fn printed_rows(compiled: Table) -> Map<Text, List<PrintedRow>> {
   var rows = Map<Text, List<PrintedRow>>()
   each_table_line(compiled, line => {
     words = line.words().list()
-    calls = calls_in(words[4..].join(" "))
-    rows.get_or_insert(words[0], []).push(PrintedRow { outcome: words[2], next: words[3], calls })
+    actions = actions_in(words[4..].join(" "))
+    row = PrintedRow { phase: words[1], outcome: words[2], next: words[3], actions }
+    rows.get_or_insert(words[0], []).push(row)
   })
 
   rows
 }
 
-fn calls_in(actions: Str) -> List<Text> {
-  actions.split(',').filter_map(action => call_in(action.trim()))
+fn actions_in(cell: Str) -> List<Text> {
+  if cell == "-" { return [] }
+  actions: List<Text> = cell.split(',').map(action => action.trim())
+  actions.sorted()
 }
 
-fn call_in(action: Str) -> Text? {
-  match action {
-    "-" => none
-    "refuse cancel" => "refuse"
-    else => try action.words().last()
-  }
+// Tells the model of an outcome, and returns its calls as a row should word them.
+fn actions_after(edit current: Model, outcome: Str) -> List<Text> {
+  current.hear(outcome).map(call => wording(call, outcome)).sorted()
+}
+
+fn wording(call: Str, outcome: Str) -> Text {
+  if call == "refuse" { return "refuse cancel" }
+  if outcome == "{call}:fail" { return "retry {call}" }
+  if call.strip_prefix("un_") is some(step) { "undo {step} with {call}" } else { "start {call}" }
 }
 
 fn short_form(task: Task) -> Text {
@@ -54,7 +60,7 @@ fn compare_with_model(task: Task) -> Bool {
 
   rows = printed_rows(transitions.compile(safe))
   var first = Model { task }
-  expect first.hear("").sorted() == rows["begin"][0].calls.sorted()
+  expect actions_after(edit first, "") == rows["begin"][0].actions
   var seen = Set.of([(rows["begin"][0].next, first)]), at = 0
   while at < seen.size {
     (state, current) = copy seen.key_at(at)
@@ -66,8 +72,9 @@ fn compare_with_model(task: Task) -> Bool {
 
     expect rows[state].map(row => row.outcome) == current.outcomes()
     for row in rows[state] {
+      expect row.phase == current.phase()
       var next = current
-      expect next.hear(row.outcome).sorted() == row.calls.sorted()
+      expect actions_after(edit next, row.outcome) == row.actions
       seen.put((row.next, next))
     }
   }
@@ -170,7 +177,7 @@ fn compare_one_run(edit rng: random.Rng, task: Task, plan: Plan) {
   odds_of_trouble = 2 + rng.below(20)
   var current = Model { task }, move = machine.begin(plan), cause: Outcome? = none, word: Text = ""
   loop {
-    expect calls_in(actions_text(plan, move.actions, cause)).sorted() == current.hear(word).sorted()
+    expect actions_in(actions_text(plan, move.actions, cause)) == actions_after(edit current, word)
     expect move.next.ending().map(ending => "{ending.name}") == current.ending
 
     outcomes = move.next.possible_outcomes()

@@ -18,6 +18,7 @@ test verdict {
   "a p! b* q!*"                     => "accepted"
   "p! a b"                          => "a after p, b after p"
   "p! q!"                           => "q after p"
+  "p! q!* a"                        => "a after p"
   "par( a p! )"                     => "a after p"
   "par( p! q!* )"                   => "p after q"
   "par( p! a* )"                    => "accepted"
