@@ -68,6 +68,9 @@ Irreversible steps:
 - A workflow is refused exactly when a step without `retry` comes after an irreversible one in a sequence, or is in parallel with one. Alternatives that can never be tried don't count.
 - Once an irreversible step has succeeded, no undo is sent or in flight, only `retry` steps are in flight, and the only ending is `completed`.
 
+Cancels:
+- From a cancel on, no step is started or retried unless an irreversible step has succeeded. So a cancel is only too late if that step had been started before it came.
+
 Endings:
 - Every state is an ending or has a call in flight. It has a row for each answer to such a call, and for a cancel while there is one.
 - A run of n steps has at most 2n successes, counting undos. From any state, it ends if its calls go on to succeed, in whatever order.

@@ -137,3 +137,11 @@ pub proof fn every_ending_has_a_cause(run: Trace) {
     any step in 0..plan.entries.size { run.has_committed(step) }
   }
 }
+
+// From a cancel on, no step is started unless an irreversible one has succeeded. So a cancel is
+// only too late if that step had been started before it came.
+pub proof fn a_cancel_stops_new_work(run: Trace, step: Size) {
+  require cancels(run.rows) > 0, latest_calls(run.compiled, run.rows).starts.has(step)
+
+  claim any irreversible in 0..run.compiled.plan.entries.size { run.has_committed(irreversible) }
+}

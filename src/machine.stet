@@ -236,6 +236,7 @@ fn dispatch(plan: Plan, state: State) -> Move {
   claim every step in result.actions.undos { standing(state, step) == :completed }
   claim rules.undoes_in_reverse(plan, result.actions, result.next)
   claim rules.calls_are_in_flight(result.actions, result.next)
+  claim rules.holds_for_cancel(result.actions, result.next)
 
   var next = state, starts = List<Size>(), undos = List<Size>()
   for step, status in state.statuses {

@@ -64,6 +64,11 @@ pub spec fn undoes_in_reverse(plan: Plan, actions: Actions, next: State) -> Bool
   }
 }
 
+// Nothing is started while a cancel is pending.
+pub spec fn holds_for_cancel(actions: Actions, next: State) -> Bool {
+  next.phase != :cancel_pending or actions.starts.size == 0
+}
+
 pub spec fn is_sound_opening(plan: Plan, actions: Actions, next: State) -> Bool {
   next.statuses.size == plan.entries.size
     and actions.undos.size == 0
@@ -80,6 +85,7 @@ pub spec fn is_sound_move(
 ) -> Bool {
   next.statuses.size == plan.entries.size
     and undoes_in_reverse(plan, actions, next)
+    and holds_for_cancel(actions, next)
     and calls_are_in_flight(actions, next)
     and every step in 0..plan.entries.size {
       calls_fit(standing_after(state, outcome, step), actions, next, step)

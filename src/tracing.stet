@@ -21,6 +21,7 @@ pub type Trace {
   }
 
   claim rules.calls_are_in_flight(latest_calls(@compiled, @rows), @compiled.states[@state])
+  claim rules.holds_for_cancel(latest_calls(@compiled, @rows), @compiled.states[@state])
   claim @rows.count(row => transitions.is_success(row.outcome))
       + transitions.work_left(@compiled.plan, @compiled.states[@state], @compiled.plan.entries.size)
     <= 2 * @compiled.plan.entries.size
