@@ -70,6 +70,7 @@ Irreversible steps:
 
 Cancels:
 - From a cancel on, no step is started or retried unless an irreversible step has succeeded. So a cancel is only too late if that step had been started before it came.
+- A run has a row with `refuse cancel` exactly when a cancel has come and an irreversible step has succeeded.
 
 Endings:
 - Every state is an ending or has a call in flight. It has a row for each answer to such a call, and for a cancel while there is one.
@@ -81,7 +82,7 @@ Endings:
 **Only tested:**
 - Reading the workflow and the limit on nesting, the warnings, which steps a refusal names, the printed text, and how `trace` reads its outcomes.
 - That a call is made as early as it can be, so that parallel branches really do overlap.
-- When a cancel is pending, goes ahead or is reported as refused, and whether a run with both a cancel and a failure ends as `failed` or `canceled`.
+- How soon a cancel that isn't refused begins to unwind, and whether a run with both a cancel and a failure ends as `failed` or `canceled`.
 - That a failure gives up no more than it has to, so that an alternative isn't abandoned while one inside it could still take over.
 - That each refused workflow really has a run in which a step can fail for good after an irreversible one.
 

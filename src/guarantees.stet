@@ -145,3 +145,11 @@ pub proof fn a_cancel_stops_new_work(run: Trace, step: Size) {
 
   claim any irreversible in 0..run.compiled.plan.entries.size { run.has_committed(irreversible) }
 }
+
+// Whoever cancels is told that it's refused if an irreversible step has succeeded, and only then.
+pub proof fn a_refusal_is_truthful(run: Trace) {
+  claim not run.compiled.opening.actions.refuses_cancel
+  claim (refusals(run.rows) > 0)
+    == (cancels(run.rows) > 0
+      and any step in 0..run.compiled.plan.entries.size { run.has_committed(step) })
+}

@@ -96,6 +96,8 @@ fn State.record(edit self, plan: Plan, outcome: Outcome) {
   proved require not has_hazard(plan), is_consistent(plan, self), can_happen(self, outcome)
   claim is_consistent(plan, self) and keeps_to_path(plan, old self, outcome, self)
   claim has_cause(plan, old self, outcome, self)
+  claim if old @phase is :committed | :failing | :canceling { @phase == old @phase }
+  claim if outcome == :cancel and old @phase == :forward { @phase == :cancel_pending }
   claim every step in 0..@statuses.size {
     standing(self, step) == rules.standing_after(old self, outcome, step)
   }
@@ -144,6 +146,7 @@ fn State.record_failure(edit self, plan: Plan, step: Size) {
   proved require not has_hazard(plan), is_consistent(plan, self), standing(self, step) == :running
   claim is_consistent(plan, self) and keeps_to_path(plan, old self, :failed(step), self)
   claim has_cause(plan, old self, :failed(step), self)
+  claim if old @phase is :committed | :failing | :canceling { @phase == old @phase }
   claim every other in 0..@statuses.size {
     standing(self, other) == rules.standing_after(old self, :failed(step), other)
   }
@@ -236,7 +239,7 @@ fn dispatch(plan: Plan, state: State) -> Move {
   claim every step in result.actions.undos { standing(state, step) == :completed }
   claim rules.undoes_in_reverse(plan, result.actions, result.next)
   claim rules.calls_are_in_flight(result.actions, result.next)
-  claim rules.holds_for_cancel(result.actions, result.next)
+  claim rules.holds_for_cancel(result.actions, result.next) and not result.actions.refuses_cancel
 
   var next = state, starts = List<Size>(), undos = List<Size>()
   for step, status in state.statuses {

@@ -69,9 +69,22 @@ pub spec fn holds_for_cancel(actions: Actions, next: State) -> Bool {
   next.phase != :cancel_pending or actions.starts.size == 0
 }
 
+// A cancel is refused as soon as it's known to be too late, and that's never taken back.
+pub spec fn answers_cancel(state: State, outcome: Outcome, actions: Actions, next: State) -> Bool {
+  opaque
+
+  match state.phase {
+    :committed => next.phase == :committed and actions.refuses_cancel == (outcome == :cancel)
+    :cancel_pending => actions.refuses_cancel == (next.phase == :committed)
+    :forward => not actions.refuses_cancel and (outcome != :cancel or next.phase != :committed)
+    :failing | :canceling => not actions.refuses_cancel and next.phase == state.phase
+  }
+}
+
 pub spec fn is_sound_opening(plan: Plan, actions: Actions, next: State) -> Bool {
   next.statuses.size == plan.entries.size
     and actions.undos.size == 0
+    and not actions.refuses_cancel
     and calls_are_in_flight(actions, next)
     and every step in 0..plan.entries.size { calls_fit(:clear, actions, next, step) }
 }
@@ -86,6 +99,7 @@ pub spec fn is_sound_move(
   next.statuses.size == plan.entries.size
     and undoes_in_reverse(plan, actions, next)
     and holds_for_cancel(actions, next)
+    and answers_cancel(state, outcome, actions, next)
     and calls_are_in_flight(actions, next)
     and every step in 0..plan.entries.size {
       calls_fit(standing_after(state, outcome, step), actions, next, step)

@@ -28,6 +28,7 @@ pub type Trace {
   claim starts_in_order(@compiled, @rows, @compiled.states[@state])
   claim spares_the_path(@rows, @compiled.states[@state])
   claim explains_phase(@compiled.plan, @rows, @compiled.states[@state].phase)
+  claim explains_refusals(@rows, @compiled.states[@state].phase)
   claim explains_path(@compiled.plan, @rows, @compiled.states[@state])
   claim gives_one_turn(@compiled.plan, @rows, @compiled.states[@state])
 
@@ -81,6 +82,7 @@ pub fn Trace.follow(edit self, outcome: Outcome) -> Bool {
   proof going_on_in_order(@compiled, @rows, @state, row)
   proof sparing_the_path(self, row)
   proof explaining_the_phase(self, row)
+  proof explaining_the_refusals(self, row)
   proof explaining_the_path(self, row)
   @rows.push(row)
   @state = row.transition.next
@@ -135,6 +137,12 @@ pub spec fn explains_phase(plan: Plan, rows: [Row], phase: Phase) -> Bool {
     }
     :committed => true
   }
+}
+
+pub spec fn explains_refusals(rows: [Row], phase: Phase) -> Bool {
+  opaque
+
+  (refusals(rows) > 0) == (phase == :committed and cancels(rows) > 0)
 }
 
 pub spec fn explains_path(plan: Plan, rows: [Row], state: State) -> Bool {
@@ -222,3 +230,7 @@ pub spec fn undos_failed(rows: [Row], step: Size) -> Int {
 }
 
 pub spec fn cancels(rows: [Row]) -> Int { rows.count(row => row.outcome == :cancel) }
+
+pub spec fn refusals(rows: [Row]) -> Int {
+  rows.count(row => row.transition.actions.refuses_cancel)
+}

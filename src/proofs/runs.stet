@@ -94,6 +94,20 @@ proof fn explaining_the_phase(run: Trace, row: Row) {
   )
 }
 
+proof fn explaining_the_refusals(run: Trace, row: Row) {
+  require run.compiled.rows[run.state].has(row), row.transition.next < run.compiled.states.size
+
+  spec next = run.compiled.states[row.transition.next]
+  claim explains_refusals(run.rows + [row], next.phase)
+
+  prove rules.answers_cancel(
+    run.compiled.states[run.state],
+    row.outcome,
+    row.transition.actions,
+    next,
+  )
+}
+
 proof fn explaining_the_path(run: Trace, row: Row) {
   require run.compiled.rows[run.state].has(row), row.transition.next < run.compiled.states.size
 
