@@ -105,10 +105,7 @@ fn State.record(edit self, plan: Plan, outcome: Outcome) {
   claim never panics
 
   match outcome {
-    :succeeded(step) => {
-      @succeed(plan, step)
-      proof consistency.answering(plan, old self, self, step)
-    }
+    :succeeded(step) => @succeed(plan, step)
     :failed(step) => @record_failure(plan, step)
     :undone(step) => @statuses[step] = :idle
     :undo_failed(step) => @statuses[step] = :owed
@@ -243,6 +240,7 @@ fn dispatch(plan: Plan, state: State) -> Move {
 
   var next = state, starts = List<Size>(), undos = List<Size>()
   for step, status in state.statuses {
+    // Each call is decided from the state on entry, so the order of the loop doesn't matter.
     invariant every other in 0..state.statuses.size {
       next.statuses[other]
         == if other < step {

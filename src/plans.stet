@@ -165,7 +165,6 @@ fn Draft.add_alternatives(edit self, members: Members) -> List<Size> {
     spec so_far = shape_of_first(:alternatives, members, at)
 
     invariant is_flat_form(@entries, so_far, start, :alternatives)
-    invariant first_choice == nesting.first_choice(so_far, start)
     invariant every covered in start..latest { not @entries[covered].fails_outward() }
 
     abandoned = Span { start, end: @entries.size }

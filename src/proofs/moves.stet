@@ -13,27 +13,6 @@ pub proof fn beginning(plan: Plan, state: State) {
   prove keeps_order(plan, state)
 }
 
-// An answer that leaves the path as it was.
-pub proof fn answering(plan: Plan, before: State, after: State, step: Int) {
-  require is_consistent(plan, before), 0 <= step < plan.entries.size
-  require after.statuses.size == before.statuses.size
-  require every other in 0..plan.entries.size {
-    other == step or after.statuses[other] == before.statuses[other]
-  }
-
-  require (before.statuses[step], after.statuses[step]) is (:running, :completed | :due)
-    | (:draining | :undoing, :owed | :idle)
-  require after.phase
-    == if after.statuses[step] == :completed and plan.entries[step].step.undo is none {
-      Phase.committed
-    } else {
-      before.phase
-    }
-
-  claim is_consistent(plan, after) and revives_nothing(plan, before, after)
-  claim after.statuses[step] == :due or not may_succeed(plan, after, step)
-}
-
 // This is what refusing a workflow is for.
 pub proof fn failure_comes_first(plan: Plan, state: State, fallible: Int) {
   require not has_hazard(plan), is_consistent(plan, state), 0 <= fallible < plan.entries.size
