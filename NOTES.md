@@ -7,6 +7,7 @@
 - **Is a step "after an irreversible one" if that one failed?** Taken as no, since nothing irreversible happened. So "pay by transfer, or else by check" is accepted.
 - **May a step fail for good after an irreversible one, if an alternative covers for it?** The spec makes no exception, so that's refused.
 - **Can an undo fail?** Taken as yes, but never for good. It's sent again until it succeeds, and "once" means that it succeeds once.
+- **How large may a table be?** Taken as unlimited, so `table` and `trace` can run out of memory on a workflow that `check` accepts. That doesn't take a wide parallel group: 20 two-way choices in a sequence need over 3 GB. A limit could refuse these at once. `trace` could also run without the table, but would lose its state numbers.
 
 ## Rules that must always hold
 1. A step that didn't succeed is never undone.
@@ -17,6 +18,7 @@
 6. A claim is never stranded. Every state has a row for each outcome that can come, and has a call in flight or is an ending. From every state, an ending can be reached.
 7. A step starts only after those before it in a sequence, and an alternative only after those before it have failed and been unwound.
 8. A run that ends as `completed` has done every step on one path, and has left nothing of another alternative standing.
+9. After a cancel, no step starts unless an irreversible one has succeeded, and only then is the cancel reported as refused.
 
 ## Other rules
 - A cancel that comes while the workflow is already failing changes nothing, and the ending is `failed`. If the cancel came first, the ending is `canceled`.

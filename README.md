@@ -47,7 +47,7 @@ A trace prints the rows that its outcomes take. There, a bare `ok` or `fail` is 
     50     failing         close_claim:ok        failed     -
     The workflow has ended as failed.
 
-A flat table has to remember what to undo, so it about triples with each branch of a parallel group, and doubles with each two-way choice in a sequence. Six parallel steps make 13,000 rows. Twelve make 18 million, in about 11 s and 2 GB, and a few more won't fit in memory. `trace` builds the whole table too.
+A flat table has to remember what to undo, so it about triples with each branch of a parallel group, and doubles with each two-way choice in a sequence. Six parallel steps make 13,000 rows. Twelve make 18 million, in about 11 s and 2 GB, and a few more won't fit in memory. Nor will many more than 20 two-way choices, which take about 10 s and 3.4 GB. `trace` builds the whole table too. If memory runs out, no rows are printed, and the command exits with 102 unless the system kills it first.
 
 ## What's proved and what's tested
 
@@ -86,4 +86,4 @@ Endings:
 - That a failure gives up no more than it has to, so that an alternative isn't abandoned while one inside it could still take over.
 - That each refused workflow really has a run in which a step can fail for good after an irreversible one.
 
-The tests compare the printed table and the refusals with an independent interpreter along every path, for all workflows of three steps and random ones of up to six. Random workflows of up to 40 steps are compared along random paths.
+The tests compare each printed row's phase, outcome and actions, and whether the workflow is refused, with an independent interpreter along every path, for all workflows of three steps and random ones of up to six. Random workflows of up to 40 steps are compared along random paths.
