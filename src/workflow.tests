@@ -1,5 +1,4 @@
 import random
-import extra/ucd/breaks
 
 test "steps and groups are read in order" {
   text = """
@@ -58,8 +57,9 @@ test "a workflow is read as it was written" (seed: u64) {
   expect parse(author.text) == written
 }
 
+// Whitespace that isn't a space or a tab moves to a new line.
 fn ends_a_line(c: Char) -> Bool {
-  breaks.line_segments("a{c}b").list().count(segment => segment.break_kind == :mandatory) > 1
+  c.is_space() and c != '\t' and unicode.category(c).label != "Zs"
 }
 
 // Unicode's own tables say where a reader may see a new line.
