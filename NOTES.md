@@ -1,12 +1,6 @@
 # Notes
 
 ## Open questions about the spec
-- **What is an alternative?** Taken as a fallback. They're tried in order, and one that fails is unwound before the next starts. Nothing chooses a branch by a claim's data.
-- **What is canceled?** Taken as the whole workflow, by a request that can come in any state. A step in flight isn't interrupted. It's waited for, and undone if it succeeds.
-- **Which steps can fail for good?** Every step that isn't marked `retry`.
-- **Is a step "after an irreversible one" if that one failed?** Taken as no, since nothing irreversible happened. So "pay by transfer, or else by check" is accepted.
-- **May a step fail for good after an irreversible one, if an alternative covers for it?** The spec makes no exception, so that's refused.
-- **Can an undo fail?** Taken as yes, but never for good. It's sent again until it succeeds, and "once" means that it succeeds once.
 - **How large may a table be?** Taken as unlimited, so `table` and `trace` can run out of memory on a workflow that `check` accepts. That doesn't take a wide parallel group: 20 two-way choices in a sequence need over 3 GB. A limit could refuse these at once. `trace` could also run without the table, but would lose its state numbers.
 
 ## Rules that must always hold
@@ -21,6 +15,12 @@
 9. After a cancel, no step starts unless an irreversible one has succeeded, and only then is the cancel reported as refused.
 
 ## Other rules
+- An alternative is a fallback. They're tried in order, and one that fails is unwound before the next starts. Nothing chooses a branch by a claim's data.
+- A cancel is for the whole workflow, and can come in any state. A step in flight isn't interrupted. It's waited for, and undone if it succeeds.
+- Every step that isn't marked `retry` can fail for good.
+- An irreversible step that failed doesn't count as having happened. So "pay by transfer, or else by check" is accepted.
+- An alternative doesn't excuse a step that can fail for good after an irreversible one. That workflow is refused.
+- An undo that fails is sent again until it succeeds, and "once" means that it succeeds once.
 - A cancel that comes while the workflow is already failing changes nothing, and the ending is `failed`. If the cancel came first, the ending is `canceled`.
 - When a group is unwound, each of its parallel branches is undone as soon as it has stopped, without waiting for the others. The steps before the group wait for all of them.
 - A `retry` step that fails after it has been given up isn't started again.
