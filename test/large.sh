@@ -31,3 +31,24 @@ nested 1000 > deep.flow
 code=0
 "$PROGRAM" check deep.flow 2> err || code=$?
 expect_equal "$code $(cat err)" '1 deep.flow:1001:1: groups are nested too deeply'
+
+choices() { seq "$1" | sed 's/.*/alternatives { step a& undo un_a& step b& undo un_b& }/'; }
+branches() { echo 'parallel {'; steps "$1"; echo '}'; }
+
+# Runs a command on big.flow, and expects a refusal that names the limit $1. The CPU time is capped,
+# so a build that tries for the whole table is stopped before it takes the machine's memory.
+expect_too_large() {
+  limit=$1
+  shift
+  code=0
+  (ulimit -t 20; exec "$PROGRAM" "$@") > out 2> err || code=$?
+  expect_equal "$code $(cat out err)" \
+    "1 big.flow: refused: the table would have more than $limit rows (see --max-rows)"
+}
+
+for workflow in 'choices 24' 'choices 100' 'branches 16' 'branches 100'; do
+  $workflow > big.flow
+  expect_too_large 1000000 check big.flow
+  expect_too_large 1000000 table big.flow
+  expect_too_large 1000000 trace big.flow ok
+done
