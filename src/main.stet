@@ -53,6 +53,9 @@ fn print_trace(compiled: Table, words: [Text]) {
 }
 
 fn run(command: Command) {
+  // Whatever the command, it only answers for a workflow whose table it has built.
+  claim before io.with_stdout(_) { transitions.compile returned _ }
+
   match command {
     :check(file) => {
       _ = load(file)

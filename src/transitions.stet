@@ -24,6 +24,13 @@ pub type Table {
 pub data Row { outcome: Outcome, transition: Transition }
 pub data Transition { actions: Actions, next: Size }
 
+pub type RowLimit = Int where it >= 1
+
+pub const default_max_rows = 1_000_000
+
+// The opening is a row too.
+pub spec fn Table.row_count(self) -> Int { 1 + @rows.sum(rows => rows.size) }
+
 pub spec fn are_consistent(plan: Plan, states: [State]) -> Bool {
   every state in states { is_consistent(plan, state) and not rules.is_stuck(state) }
 }
@@ -55,8 +62,8 @@ pub spec fn are_complete(state: State, rows: [Row]) -> Bool {
 }
 
 // States are numbered breadth first, in the order that they're found.
-pub fn compile(safe: SafePlan) -> Table {
-  claim result.plan == safe.plan
+pub fn compile(safe: SafePlan, max_rows: RowLimit = default_max_rows) -> Table {
+  claim if succeeds { result.plan == safe.plan and result.row_count() <= max_rows }
 
   plan = safe.plan
   var states = Set<State>(), rows = List<List<Row>>()
