@@ -1,7 +1,7 @@
 # Notes
 
 ## Open questions about the spec
-- **How large may a table be?** Taken as unlimited, so `table` and `trace` can run out of memory on a workflow that `check` accepts. That doesn't take a wide parallel group: 20 two-way choices in a sequence need over 3 GB. A limit could refuse these at once. `trace` could also run without the table, but would lose its state numbers.
+None.
 
 ## Rules that must always hold
 1. A step that didn't succeed is never undone.
@@ -13,6 +13,9 @@
 7. A step starts only after those before it in a sequence, and an alternative only after those before it have failed and been unwound.
 8. A run that ends as `completed` has done every step on one path, and has left nothing of another alternative standing.
 9. After a cancel, no step starts unless an irreversible one has succeeded, and only then is the cancel reported as refused.
+10. With the same limit, `check` accepts a workflow exactly when `table` prints its table.
+11. A table is never cut short to fit. It's printed whole, with no more rows than the limit, or it's refused.
+12. A workflow is only refused for its size if its table really has more rows than the limit.
 
 ## Other rules
 - An alternative is a fallback. They're tried in order, and one that fails is unwound before the next starts. Nothing chooses a branch by a claim's data.
@@ -29,3 +32,7 @@
 - A line ends with LF or CR LF. Any other line break, such as a lone CR, a form feed or U+2028, is a mistake, even in a comment.
 - Nesting is limited to 1,000 levels, and the top level is the first. So a step can be inside 999 groups, and one inside 1,000 is a mistake.
 - An alternative after one that can't fail gets a warning. It's left out of the table, and isn't a reason to refuse the workflow.
+- A mistake in the file, or a step that can fail for good after an irreversible one, is reported without any mention of size. Warnings come before a refusal.
+- The limit never changes a table that's within it, or its state numbers.
+- `--max-rows` is read as a signed 64-bit number, so 2^63 or more is a wrong command line. No table could come near that.
+- States after an irreversible step still remember which alternatives ran, so their rows repeat. The repeats count toward the limit.

@@ -47,7 +47,33 @@ A trace prints the rows that its outcomes take. There, a bare `ok` or `fail` is 
     50     failing         close_claim:ok        failed     -
     The workflow has ended as failed.
 
-A flat table has to remember what to undo, so it about triples with each branch of a parallel group, and doubles with each two-way choice in a sequence. Six parallel steps make 13,000 rows. Twelve make 18 million, in about 11 s and 2 GB, and a few more won't fit in memory. Nor will many more than 20 two-way choices, which take about 10 s and 3.4 GB. `trace` builds the whole table too. If memory runs out, no rows are printed, and the command exits with 102 unless the system kills it first.
+## The size of a table
+
+A flat table has to remember what to undo, so it about triples with each branch of a parallel group, and doubles with each two-way choice in a sequence. It may have at most 1,000,000 rows, which is room for 9 parallel steps or 15 choices. Rows are the lines that `table` prints under its heading, including `begin`.
+
+All three commands build the whole table, so `check` takes as long as `trace`. If it would be over the limit, they print nothing on standard output, and exit with 1, however few rows a trace would take:
+
+    big.flow: refused: the table would have more than 1000000 rows (see --max-rows)
+
+`--max-rows N` raises or lowers the limit, where N is a whole number of at least 1:
+
+    tmp/claimflow trace --max-rows 9000000 big.flow ok
+
+Time and memory grow with both the rows and the steps. A refusal costs no more than about what a table at the limit does, however large the whole table would be. These are rough figures for `check`. Printing adds about 0.2 s for each million rows.
+
+| Workflow | Limit | Rows | Time | Memory |
+|-|-|-|-|-|
+| 15 choices | default | 688,105 | 0.2 s | 110 MB |
+| 24 choices | default | refused | 0.2 s | 110 MB |
+| 100 choices | default | refused | 0.4 s | 170 MB |
+| 1,000 choices | default | refused | 3 s | 770 MB |
+| 100 parallel steps | default | refused | under 0.1 s | 2 MB |
+| 10,000 steps in a sequence | default | 119,998 | 2 s | 420 MB |
+| 20,000 steps in a sequence | default | 239,998 | 10 s | 1.6 GB |
+| 12 parallel steps | raised | 18 million | 3 s | 2.1 GB |
+| 20 choices | raised | 22 million | 9 s | 3.5 GB |
+
+So a workflow of many thousands of steps, or a limit raised very high, can still need more memory than there is. Then no rows are printed, and the command exits with 102 unless the system kills it first.
 
 ## What's proved and what's tested
 
@@ -77,7 +103,7 @@ Endings:
 - A run of n steps has at most 2n successes, counting undos. From any state, it ends if its calls go on to succeed, in whatever order.
 - A run only ends as `failed` if a step with no alternative after it has failed for good, and as `canceled` if a cancel came. After a cancel, it only ends as `completed` if an irreversible step has succeeded.
 
-**Where the proofs stop.** They begin at the tree that the parser returns, whose meaning is given in src/nesting.stet, and end at the table in memory. So "in a sequence", "in parallel" and "alternative" mean what the nesting says, and flattening it is proved. `check` builds no table, but all of the above holds for whatever it accepts. Working out a row is proved never to panic. It isn't proved that flattening and building the table finish, and a table may not fit in memory. None of these rules rests on a check at run time.
+**Where the proofs stop.** They begin at the tree that the parser returns, whose meaning is given in src/nesting.stet, and end at the table in memory. So "in a sequence", "in parallel" and "alternative" mean what the nesting says, and flattening it is proved. Working out a row is proved never to panic. It isn't proved that flattening and building the table finish, and a table may not fit in memory. None of these rules rests on a check at run time.
 
 **Only tested:**
 - Reading the workflow and the limit on nesting, the warnings, which steps a refusal names, the printed text, and how `trace` reads its outcomes.

@@ -65,12 +65,14 @@ pub fn advance(plan: Plan, state: State, outcome: Outcome) -> Move {
 
 pub fn State.possible_outcomes(self) -> List<Outcome> {
   claim every outcome: Outcome { result.has(outcome) == can_happen(self, outcome) }
+  claim result.size == @outcome_count()
 
   var outcomes = List<Outcome>()
   for step, status in @statuses {
     invariant every outcome in outcomes { can_happen(self, outcome) }
     invariant outcomes.is_empty()
       == every done in 0..step { standing(self, done) is :clear | :completed }
+    invariant outcomes.size == 2 * @statuses[..step].count(is_in_flight)
 
     match status {
       :running | :draining => outcomes.append([:succeeded(step), :failed(step)])
@@ -81,6 +83,12 @@ pub fn State.possible_outcomes(self) -> List<Outcome> {
 
   if not outcomes.is_empty() { outcomes.push(:cancel) }
   outcomes
+}
+
+// Each call in flight can succeed or fail, and while there is one, a cancel can come.
+pub fn State.outcome_count(self) -> Size {
+  calls = @statuses.count(is_in_flight)
+  if calls == 0 { 0 } else { 2 * calls + 1 }
 }
 
 pub fn State.ending(self) -> Ending? {
@@ -296,3 +304,5 @@ fn can_undo(plan: Plan, state: State, step: Size) -> Bool {
 }
 
 fn is_settled(status: Status) -> Bool { status is :idle | :completed }
+
+fn is_in_flight(status: Status) -> Bool { status is :running | :draining | :undoing }

@@ -3,24 +3,29 @@ import cli
 import io
 import ./plans
 import ./report
-import ./safety { SafePlan }
+import ./safety
 import ./tracing { Trace }
-import ./transitions { Table }
+import ./transitions { RowLimit, Table }
 import ./workflow
 
 // Compiles a workflow with undo actions into a flat transition table.
+data Options {
+  max_rows: RowLimit = transitions.default_max_rows,  // refuse a table of more than N rows
+  command: Command,
+}
+
 type Command =
   | check(file: cli.FileOrDash)  // say whether the workflow is accepted
   | table(file: cli.FileOrDash)  // print the transition table
   // follow outcomes: NAME:ok, NAME:fail, ok, fail or cancel
   | trace(file: cli.FileOrDash, outcomes: List<Text>)
 
-Command is cli.Cli
+Options is cli.Cli { max_rows as "--max-rows N", command as "COMMAND" }
 
 // The input was read, but is wrong. The message may have several lines.
 data Rejected { message: Text }
 
-fn load(file: cli.FileOrDash) -> SafePlan {
+fn load(file: cli.FileOrDash, max_rows: RowLimit) -> Table {
   bytes = io.reader_or_stdin(file.path()).read_all()
   text = bytes.utf8() else fail Rejected { message: "{file.text()}: the file isn't UTF-8" }
   top_level = workflow.parse(text.trim_prefix("\u{feff}")) catch e {
@@ -29,9 +34,13 @@ fn load(file: cli.FileOrDash) -> SafePlan {
 
   plan = plans.flatten(top_level)
   for step in plan.unreachable { io.print_error("{file.text()}:{report.unreachable(step)}") }
-  safety.accept(plan) catch refusal {
+  safe = safety.accept(plan) catch refusal {
     lines = refusal.hazards.map(hazard => "{file.text()}:{report.hazard(plan, hazard)}")
     fail Rejected { message: lines.join("\n") }
+  }
+
+  transitions.compile(safe, max_rows) catch _ {
+    fail Rejected { message: "{file.text()}: {report.too_large(max_rows)}" }
   }
 }
 
@@ -52,20 +61,20 @@ fn print_trace(compiled: Table, words: [Text]) {
   }
 }
 
-fn run(command: Command) {
+fn run(command: Command, max_rows: RowLimit) {
   // Whatever the command, it only answers for a workflow whose table it has built.
   claim before io.with_stdout(_) { transitions.compile returned _ }
 
   match command {
     :check(file) => {
-      _ = load(file)
+      _ = load(file, max_rows)
       io.with_stdout(add => add("accepted\n"))
     }
     :table(file) => {
-      compiled = transitions.compile(load(file))
+      compiled = load(file, max_rows)
       io.with_stdout(add => report.each_table_line(compiled, line => add(line)))
     }
-    :trace(file, outcomes) => print_trace(transitions.compile(load(file)), outcomes)
+    :trace(file, outcomes) => print_trace(load(file, max_rows), outcomes)
   }
 }
 
@@ -79,11 +88,11 @@ fn print_help(lines: [LogLine]) -> u8 {
 }
 
 fn main() -> u8 {
-  command = cli.read<Command>("claimflow", prints_help: false) catch e {
+  options = cli.read<Options>("claimflow", prints_help: false) catch e {
     return if e.reason == :help { print_help(e.help) } else { cli.report(e) }
   }
 
-  run(command) catch failure {
+  run(options.command, options.max_rows) catch failure {
     match failure {
       Rejected(rejected) => {
         io.print_error(rejected.message)

@@ -17,6 +17,10 @@ pub fn hazard(plan: Plan, found: Hazard) -> Text {
     + "and may finish after the irreversible {early.name} (line {early.line})"
 }
 
+pub fn too_large(max_rows: Int) -> Text {
+  "refused: the table would have more than {max_rows} rows (see --max-rows)"
+}
+
 // Passes on the table a line at a time, since it can be very long.
 pub fn each_table_line<E>(compiled: Table, emit: fn(Str) fails E) {
   layout = Layout.new(compiled)

@@ -48,6 +48,16 @@ fn short_form(task: Task) -> Text {
   }
 }
 
+// A limit admits the whole table if it has room for the lines under the heading, and else nothing.
+fn check_limits(safe: safety.SafePlan, whole: Table) {
+  var row_count = -1
+  each_table_line(whole, _ => { row_count += 1 })
+  at_limit = transitions.compile(safe, row_count)
+  expect at_limit.opening == whole.opening and at_limit.states == whole.states
+  expect at_limit.rows == whole.rows
+  expect transitions.compile(safe, row_count - 1) fails transitions.TooLarge {}
+}
+
 // Returns whether the workflow was accepted.
 fn compare_with_model(task: Task) -> Bool {
   must_refuse = model.can_fail_after_irreversible(task)
@@ -58,7 +68,10 @@ fn compare_with_model(task: Task) -> Bool {
 
   expect not must_refuse
 
-  rows = printed_rows(transitions.compile(safe))
+  compiled = transitions.compile(safe)
+  check_limits(safe, compiled)
+
+  rows = printed_rows(compiled)
   var first = Model { task }
   expect actions_after(edit first, "") == rows["begin"][0].actions
   var seen = Set.of([(rows["begin"][0].next, first)]), at = 0

@@ -24,9 +24,12 @@ pub type Table {
 pub data Row { outcome: Outcome, transition: Transition }
 pub data Transition { actions: Actions, next: Size }
 
-pub type RowLimit = Int where it >= 1
+pub type RowLimit = Int where it >= 1, "has to be at least 1"
 
 pub const default_max_rows = 1_000_000
+
+// The table would have more rows than the limit.
+pub data TooLarge {}
 
 // The opening is a row too.
 pub spec fn Table.row_count(self) -> Int { 1 + @rows.sum(rows => rows.size) }
@@ -52,9 +55,9 @@ pub spec fn are_sound(plan: Plan, state: State, rows: [Row], states: [State]) ->
   }
 }
 
-// Every outcome that can happen has a row.
+// Every outcome that can happen has a row, and there are no more rows than outcomes.
 pub spec fn are_complete(state: State, rows: [Row]) -> Bool {
-  every outcome: Outcome {
+  rows.size == state.outcome_count() and every outcome: Outcome {
     if rules.can_happen(state, outcome) {
       any row in rows { row.outcome == outcome }
     }
@@ -66,52 +69,68 @@ pub fn compile(safe: SafePlan, max_rows: RowLimit = default_max_rows) -> Table {
   claim if succeeds { result.plan == safe.plan and result.row_count() <= max_rows }
 
   plan = safe.plan
-  var states = Set<State>(), rows = List<List<Row>>()
-  opening = link(edit states, machine.begin(plan))
-  while rows.size < states.size {
+  var found = Found { max_rows }, rows = List<List<Row>>()
+  opening = found.link(machine.begin(plan))
+  while rows.size < found.states.size {
+    spec states = found.states.keys()
+
     invariant rows.size <= states.size and opening.next < states.size
-    invariant consistency.is_first_try(plan, states.keys()[opening.next])
-    invariant rules.is_sound_opening(plan, opening.actions, states.keys()[opening.next])
-    invariant every at in 0..rows.size {
-      are_sound(plan, states.keys()[at], rows[at], states.keys())
-    }
+    invariant consistency.is_first_try(plan, states[opening.next])
+    invariant rules.is_sound_opening(plan, opening.actions, states[opening.next])
+    invariant every at in 0..rows.size { are_sound(plan, states[at], rows[at], states) }
+    invariant every at in 0..rows.size { are_complete(states[at], rows[at]) }
+    invariant found.max_rows == max_rows
 
-    invariant every at in 0..rows.size { are_complete(states.keys()[at], rows[at]) }
-
-    state = copy states.key_at(rows.size)
-    rows.push(rows_for(plan, state, edit states))
+    state = copy found.states.key_at(rows.size)
+    rows.push(rows_for(plan, state, edit found))
   }
 
-  Table { plan, opening, states: states.into_list(), rows }
+  Table { plan, opening, states: (take found.states).into_list(), rows }
 }
 
-fn rows_for(plan: Plan, state: State, edit states: Set<State>) -> List<Row> {
+fn rows_for(plan: Plan, state: State, edit found: Found) -> List<Row> {
   proved require not has_hazard(plan), is_consistent(plan, state)
-  proved require are_consistent(plan, states.keys())
-  claim are_consistent(plan, states.keys())
-  claim (old states).keys().is_prefix_of(states.keys())
-  claim are_sound(plan, state, result, states.keys())
-  claim are_complete(state, result)
+  proved require are_consistent(plan, found.states.keys())
+  claim are_consistent(plan, found.states.keys()) and found.max_rows == old found.max_rows
+  claim (old found).states.keys().is_prefix_of(found.states.keys())
+  claim if succeeds { are_sound(plan, state, result, found.states.keys()) }
+  claim if succeeds { are_complete(state, result) }
 
   outcomes = state.possible_outcomes()
   var rows = List<Row>()
+  rows.reserve(outcomes.size)
   for at, outcome in outcomes {
     invariant rows.size == at and every done in 0..at { rows[done].outcome == outcomes[done] }
 
-    rows.push(Row { outcome, transition: link(edit states, machine.advance(plan, state, outcome)) })
+    rows.push(Row { outcome, transition: found.link(machine.advance(plan, state, outcome)) })
   }
 
   rows
 }
 
-// Replaces the move's next state with its number, and adds that state if it's new.
-fn link(edit states: Set<State>, take move: Move) -> Transition {
-  claim states.keys() == (old states).keys()
-    or states.keys() == (old states).keys() + [(old move).next]
-  claim result.next < states.size and states.keys()[result.next] == (old move).next
-  claim result.actions == (old move).actions
+// The states that have been found so far. Each one's rows are counted as soon as it's found, well
+// before they're made, so that no more states are ever held than a table at the limit could have.
+type Found { max_rows: RowLimit, states: Set<State> = Set(), row_count: Int = 1 }
+  claim @row_count == 1 + rows_needed(@states.keys()) and @row_count <= @max_rows
 
-  if states.position(move.next) is some(next) { return Transition { actions: move.actions, next } }
-  states.put(move.next)
-  Transition { actions: move.actions, next: states.size - 1 }
+spec fn rows_needed(states: [State]) -> Int { states.sum(state => state.outcome_count()) }
+
+// Replaces the move's next state with its number, and adds that state if it's new.
+fn Found.link(edit self, take move: Move) -> Transition {
+  claim @max_rows == old @max_rows
+  claim @states.keys() == (old @states).keys()
+    or @states.keys() == (old @states).keys() + [(old move).next]
+  claim if succeeds {
+    result.next < @states.size
+      and @states.keys()[result.next] == (old move).next
+      and result.actions == (old move).actions
+  }
+
+  if @states.position(move.next) is some(next) { return Transition { actions: move.actions, next } }
+
+  new_rows = move.next.outcome_count()
+  if new_rows > @max_rows - @row_count { fail TooLarge {} }
+  @row_count += new_rows
+  @states.put(move.next)
+  Transition { actions: move.actions, next: @states.size - 1 }
 }

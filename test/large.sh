@@ -4,6 +4,8 @@ set -eu
 
 # Prints the lines of $1 steps, which are named s1, s2 and so on.
 steps() { seq "$1" | sed 's/.*/step s& undo un_s&/'; }
+choices() { seq "$1" | sed 's/.*/alternatives { step a& undo un_a& step b& undo un_b& }/'; }
+branches() { echo 'parallel {'; steps "$1"; echo '}'; }
 
 expect_equal() {
   [ "$1" = "$2" ] || { echo "expected '$2', but got '$1'"; exit 1; }
@@ -16,8 +18,9 @@ expect_equal "$(tail -n 1 out)" 'The workflow has ended as failed.'
 
 # Going forward, each of ten branches is running or done. Unwinding, each is running, being undone
 # or clear. A cancel reaches all of those mixes, and a failure all that have a clear branch.
-{ echo 'parallel {'; steps 10; echo '}'; } > wide.flow
-"$PROGRAM" table wide.flow > out
+branches 10 > wide.flow
+"$PROGRAM" table --max-rows 1682496 wide.flow > out
+expect_equal $(wc -l < out) $((1 + 1682496))
 expect_equal "$(tail -n 1 out | cut -d ' ' -f 1)" $(((1024 - 1) + (59049 - 1) + (59049 - 1024 - 1)))
 
 # Prints a step inside $1 groups.
@@ -32,9 +35,6 @@ code=0
 "$PROGRAM" check deep.flow 2> err || code=$?
 expect_equal "$code $(cat err)" '1 deep.flow:1001:1: groups are nested too deeply'
 
-choices() { seq "$1" | sed 's/.*/alternatives { step a& undo un_a& step b& undo un_b& }/'; }
-branches() { echo 'parallel {'; steps "$1"; echo '}'; }
-
 # Runs a command on big.flow, and expects a refusal that names the limit $1. The CPU time is capped,
 # so a build that tries for the whole table is stopped before it takes the machine's memory.
 expect_too_large() {
@@ -46,9 +46,13 @@ expect_too_large() {
     "1 big.flow: refused: the table would have more than $limit rows (see --max-rows)"
 }
 
-for workflow in 'choices 24' 'choices 100' 'branches 16' 'branches 100'; do
+for workflow in 'choices 24' 'choices 100' 'branches 16' 'branches 100' 'branches 10000'; do
   $workflow > big.flow
   expect_too_large 1000000 check big.flow
   expect_too_large 1000000 table big.flow
   expect_too_large 1000000 trace big.flow ok
 done
+
+branches 10 > big.flow
+expect_too_large 1682495 check --max-rows 1682495 big.flow
+expect_equal "$("$PROGRAM" check --max-rows 1682496 big.flow)" accepted
