@@ -279,11 +279,30 @@ fn can_start(plan: Plan, state: State, step: Size) -> Bool {
 
   if state.phase == :cancel_pending { return false }
 
-  // What holds a step up is usually just before it, so searching backward keeps this quick.
-  for earlier in reverse 0..step {
-    if not is_settled(state.statuses[earlier]) and plan.relation(earlier, step) != :parallel {
-      return false
+  // Going outward by groups skips the other branches of a parallel one, however many there are.
+  proof plans.groups_give_relations(plan, step)
+  groups = plan.entries[step].groups
+  var end = step
+  for at, group in groups {
+    invariant end <= step and every earlier in 0..step {
+      (earlier >= end) == any inner in groups[..at] { inner.steps.has(earlier) }
     }
+
+    invariant every earlier in end..step {
+      is_settled(state.statuses[earlier]) or plan.written_relation(earlier, step) == :parallel
+    }
+
+    if group.kind != :parallel and not are_settled(state, group.steps.start, end) { return false }
+    end = min(end, group.steps.start)
+  }
+
+  are_settled(state, 0, end)
+}
+
+// What holds a step up is usually just before it, so searching backward keeps this quick.
+fn are_settled(state: State, start: Size, end: Size) -> Bool {
+  for step in reverse start..end {
+    if not is_settled(state.statuses[step]) { return false }
   }
 
   true

@@ -62,7 +62,7 @@ pub spec fn has_relations(
   around: Kind?,
 ) -> Bool {
   end = start + nesting.size(shape)
-  (every group in groups { start <= group.steps.start and group.steps.end <= end })
+  (every group in groups { start <= group.steps.start <= at < group.steps.end <= end })
     and every other in start..end {
       other == at
         or (innermost(groups, other) else around) == nesting.relation(shape, start, at, other)

@@ -56,3 +56,7 @@ done
 branches 10 > big.flow
 expect_too_large 1682495 check --max-rows 1682495 big.flow
 expect_equal "$("$PROGRAM" check --max-rows 1682496 big.flow)" accepted
+
+# Every row here is worked out while the 1,000 branches wait for their turn.
+{ choices 24; branches 1000; } > big.flow
+expect_too_large 1000000 check big.flow

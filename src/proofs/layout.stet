@@ -7,6 +7,18 @@ pub proof fn relation_is_symmetric(plan: Plan, one: Int, other: Int) {
   nesting.relation_is_symmetric(plan.shape, 0, one, other)
 }
 
+pub proof fn groups_give_relations(plan: Plan, step: Int) {
+  require 0 <= step < plan.entries.size
+
+  spec groups = plan.entries[step].groups
+  claim every group in groups { group.steps.has(step) }
+  claim every earlier in 0..step {
+    plan.written_relation(earlier, step) == (innermost(groups, earlier) else :sequence)
+  } by {
+    relation_is_symmetric(plan, earlier, step)
+  }
+}
+
 pub proof fn groups_nest(plan: Plan, first: Int, second: Int, third: Int) {
   claim if 0 <= first < second < third < plan.entries.size {
     plan.written_relation(first, third) == plan.written_relation(first, second)
