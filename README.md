@@ -103,13 +103,20 @@ Endings:
 - A run of n steps has at most 2n successes, counting undos. From any state, it ends if its calls go on to succeed, in whatever order.
 - A run only ends as `failed` if a step with no alternative after it has failed for good, and as `canceled` if a cancel came. After a cancel, it only ends as `completed` if an irreversible step has succeeded.
 
-**Where the proofs stop.** They begin at the tree that the parser returns, whose meaning is given in src/nesting.stet, and end at the table in memory. So "in a sequence", "in parallel" and "alternative" mean what the nesting says, and flattening it is proved. Working out a row is proved never to panic. It isn't proved that flattening and building the table finish, and a table may not fit in memory. None of these rules rests on a check at run time.
+Size (stated in src/transitions.stet and src/main.stet):
+- A table that's built is whole, and has no more rows than the limit.
+- A workflow is only refused for its size if every whole table of it has more rows than the limit. So raising the limit never reveals a table that would have fit.
+- `check`, `table` and `trace` only print their answer after building a table.
+
+**Where the proofs stop.** They begin at the tree that the parser returns, whose meaning is given in src/nesting.stet, and end at the table in memory. So "in a sequence", "in parallel" and "alternative" mean what the nesting says, and flattening it is proved. Working out a row is proved never to panic. It isn't proved that flattening and building the table finish, and a table within the limit may not fit in memory. None of these rules rests on a check at run time.
 
 **Only tested:**
 - Reading the workflow and the limit on nesting, the warnings, which steps a refusal names, the printed text, and how `trace` reads its outcomes.
+- That all three commands use the limit that they're given, so that `check` accepts just what `table` prints, and that each row is printed as one line.
+- That the limit doesn't change a table's state numbers, and that a refusal is quick.
 - That a call is made as early as it can be, so that parallel branches really do overlap.
 - How soon a cancel that isn't refused begins to unwind, and whether a run with both a cancel and a failure ends as `failed` or `canceled`.
 - That a failure gives up no more than it has to, so that an alternative isn't abandoned while one inside it could still take over.
 - That each refused workflow really has a run in which a step can fail for good after an irreversible one.
 
-The tests compare each printed row's phase, outcome and actions, and whether the workflow is refused, with an independent interpreter along every path, for all workflows of three steps and random ones of up to six. Random workflows of up to 40 steps are compared along random paths.
+The tests compare each printed row's phase, outcome and actions, and whether the workflow is refused, with an independent interpreter along every path, for all workflows of three steps and random ones of up to six. Each of those tables is also built with a limit of just its printed rows, and refused with one fewer. Random workflows of up to 40 steps are compared along random paths.

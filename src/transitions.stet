@@ -1,5 +1,5 @@
 // The transition table: every state that a workflow can reach, with a row for each outcome.
-part progress
+part progress, proofs/counting
 
 import ./consistency { is_consistent }
 import ./machine { Actions, Move, Outcome, State }
@@ -64,9 +64,43 @@ pub spec fn are_complete(state: State, rows: [Row]) -> Bool {
   }
 }
 
+// The states include the one that the machine begins in, and all that it can go on to.
+pub spec fn is_whole(plan: Plan, states: [State]) -> Bool {
+  opaque
+
+  has_beginning(plan, states) and every state in states { has_successors(plan, state, states) }
+}
+
+pub spec fn has_beginning(plan: Plan, states: [State]) -> Bool {
+  if machine.begin(plan) returns move { states.has(move.next) }
+}
+
+pub spec fn has_successors(plan: Plan, state: State, states: [State]) -> Bool {
+  not has_hazard(plan) and is_consistent(plan, state) and every outcome: Outcome {
+    if rules.can_happen(state, outcome) {
+      if machine.advance(plan, state, outcome) returns move { states.has(move.next) }
+    }
+  }
+}
+
+// No whole table of the plan fits in the limit, however it's built.
+pub spec fn is_too_large(plan: Plan, max_rows: Int) -> Bool {
+  opaque
+
+  every states: List<State> {
+    if is_whole(plan, states) { rows_needed(states) > max_rows }
+  }
+}
+
+// That's the opening, and a row for each outcome in each state.
+pub spec fn rows_needed(states: [State]) -> Int { 1 + states.sum(state => state.outcome_count()) }
+
 // States are numbered breadth first, in the order that they're found.
 pub fn compile(safe: SafePlan, max_rows: RowLimit = default_max_rows) -> Table {
   claim if succeeds { result.plan == safe.plan and result.row_count() <= max_rows }
+  claim if succeeds { is_whole(safe.plan, result.states) }
+  claim if succeeds { result.row_count() == rows_needed(result.states) }
+  claim if fails { is_too_large(safe.plan, max_rows) }
 
   plan = safe.plan
   var found = Found { max_rows }, rows = List<List<Row>>()
@@ -79,30 +113,49 @@ pub fn compile(safe: SafePlan, max_rows: RowLimit = default_max_rows) -> Table {
     invariant rules.is_sound_opening(plan, opening.actions, states[opening.next])
     invariant every at in 0..rows.size { are_sound(plan, states[at], rows[at], states) }
     invariant every at in 0..rows.size { are_complete(states[at], rows[at]) }
-    invariant found.max_rows == max_rows
+    invariant every at in 0..rows.size { has_successors(plan, states[at], states) }
+    invariant has_beginning(plan, states)
+    invariant are_needed(plan, states) and found.max_rows == max_rows
 
     state = copy found.states.key_at(rows.size)
     rows.push(rows_for(plan, state, edit found))
   }
 
+  proof counting_rows(found.states.keys(), rows)
   Table { plan, opening, states: (take found.states).into_list(), rows }
 }
 
 fn rows_for(plan: Plan, state: State, edit found: Found) -> List<Row> {
   proved require not has_hazard(plan), is_consistent(plan, state)
   proved require are_consistent(plan, found.states.keys())
+  proved require found.states.keys().has(state)
   claim are_consistent(plan, found.states.keys()) and found.max_rows == old found.max_rows
   claim (old found).states.keys().is_prefix_of(found.states.keys())
   claim if succeeds { are_sound(plan, state, result, found.states.keys()) }
   claim if succeeds { are_complete(state, result) }
+  claim if succeeds { has_successors(plan, state, found.states.keys()) }
+  claim if are_needed(plan, (old found).states.keys()) {
+    if fails { is_too_large(plan, found.max_rows) } else { are_needed(plan, found.states.keys()) }
+  }
 
   outcomes = state.possible_outcomes()
   var rows = List<Row>()
   rows.reserve(outcomes.size)
   for at, outcome in outcomes {
     invariant rows.size == at and every done in 0..at { rows[done].outcome == outcomes[done] }
+    invariant if are_needed(plan, (old found).states.keys()) {
+      are_needed(plan, found.states.keys())
+    }
 
-    rows.push(Row { outcome, transition: found.link(machine.advance(plan, state, outcome)) })
+    invariant every done in 0..at {
+      if machine.advance(plan, state, outcomes[done]) returns move {
+        found.states.keys().has(move.next)
+      }
+    }
+
+    move = machine.advance(plan, state, outcome)
+    proof going_on(plan, found.states.keys(), state, outcome, move.next, found.max_rows)
+    rows.push(Row { outcome, transition: found.link(move) })
   }
 
   rows
@@ -111,13 +164,15 @@ fn rows_for(plan: Plan, state: State, edit found: Found) -> List<Row> {
 // The states that have been found so far. Each one's rows are counted as soon as it's found, well
 // before they're made, so that no more states are ever held than a table at the limit could have.
 type Found { max_rows: RowLimit, states: Set<State> = Set(), row_count: Int = 1 }
-  claim @row_count == 1 + rows_needed(@states.keys()) and @row_count <= @max_rows
-
-spec fn rows_needed(states: [State]) -> Int { states.sum(state => state.outcome_count()) }
+  claim @row_count == rows_needed(@states.keys()) and @row_count <= @max_rows
 
 // Replaces the move's next state with its number, and adds that state if it's new.
 fn Found.link(edit self, take move: Move) -> Transition {
   claim @max_rows == old @max_rows
+  claim if fails {
+    cannot_fit((old @states).keys() + [(old move).next], @max_rows)
+  }
+
   claim @states.keys() == (old @states).keys()
     or @states.keys() == (old @states).keys() + [(old move).next]
   claim if succeeds {
@@ -129,6 +184,7 @@ fn Found.link(edit self, take move: Move) -> Transition {
   if @states.position(move.next) is some(next) { return Transition { actions: move.actions, next } }
 
   new_rows = move.next.outcome_count()
+  proof needing_rows(@states.keys() + [move.next], @max_rows)
   if new_rows > @max_rows - @row_count { fail TooLarge {} }
   @row_count += new_rows
   @states.put(move.next)

@@ -1,0 +1,77 @@
+// Each state that `compile` finds is in every table of its plan, so it never counts too many rows.
+part of transitions
+
+spec fn are_needed(plan: Plan, needed: [State]) -> Bool {
+  opaque
+
+  every states: List<State> {
+    if is_whole(plan, states) { has_all(states, needed) }
+  }
+}
+
+// Any table that has these states is over the limit.
+spec fn cannot_fit(needed: [State], max_rows: Int) -> Bool {
+  opaque
+
+  every states: List<State> {
+    if has_all(states, needed) { rows_needed(states) > max_rows }
+  }
+}
+
+spec fn has_all(states: [State], needed: [State]) -> Bool {
+  every state in needed { states.has(state) }
+}
+
+proof fn needing_rows(needed: [State], max_rows: Int) {
+  require needed.all_distinct(state => state)
+
+  claim if rows_needed(needed) > max_rows { cannot_fit(needed, max_rows) }
+
+  prove every states: List<State> {
+    if has_all(states, needed) { rows_needed(needed) <= rows_needed(states) }
+  } by {
+    some_need_no_more(needed, states)
+  }
+}
+
+proof fn some_need_no_more(few: [State], states: [State]) {
+  require few.all_distinct(state => state), has_all(states, few)
+  decreases few.size
+
+  claim rows_needed(few) <= rows_needed(states)
+
+  if few.last() is some(last) and states.find(last) is some(at) {
+    some_need_no_more(few[..few.size - 1], states.without(at))
+  }
+}
+
+proof fn counting_rows(states: [State], rows: [List<Row>]) {
+  require rows.size == states.size
+  require every at in 0..states.size { rows[at].size == states[at].outcome_count() }
+
+  claim 1 + rows.sum(list => list.size) == rows_needed(states)
+
+  if states.size > 0 {
+    counting_rows(states[..states.size - 1], rows[..rows.size - 1])
+  }
+}
+
+// Where a needed state leads is needed too.
+proof fn going_on(
+  plan: Plan,
+  found: [State],
+  state: State,
+  outcome: Outcome,
+  next: State,
+  max_rows: Int,
+) {
+  require not has_hazard(plan), is_consistent(plan, state), rules.can_happen(state, outcome)
+  require found.has(state)
+  require machine.advance(plan, state, outcome) returns _,
+    machine.advance(plan, state, outcome).next == next
+
+  claim if are_needed(plan, found) { are_needed(plan, found + [next]) }
+  claim if are_needed(plan, found) and cannot_fit(found + [next], max_rows) {
+    is_too_large(plan, max_rows)
+  }
+}
