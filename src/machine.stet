@@ -288,6 +288,7 @@ fn can_start(plan: Plan, state: State, step: Size) -> Bool {
       (earlier >= end) == any inner in groups[..at] { inner.steps.has(earlier) }
     }
 
+    // Nothing in the groups so far holds the step up.
     invariant every earlier in end..step {
       is_settled(state.statuses[earlier]) or plan.written_relation(earlier, step) == :parallel
     }

@@ -143,9 +143,6 @@ fn rows_for(plan: Plan, state: State, edit found: Found) -> List<Row> {
   rows.reserve(outcomes.size)
   for at, outcome in outcomes {
     invariant rows.size == at and every done in 0..at { rows[done].outcome == outcomes[done] }
-    invariant if are_needed(plan, (old found).states.keys()) {
-      are_needed(plan, found.states.keys())
-    }
 
     invariant every done in 0..at {
       if machine.advance(plan, state, outcomes[done]) returns move {
