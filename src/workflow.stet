@@ -6,10 +6,15 @@ pub type Node = step(Step) | group(Kind, Members)
 pub type Kind = sequence | parallel | alternatives
 pub type Members = List<Node> where it.size > 0
 
+// How many times a call may be sent, including the first.
+pub type Tries = Int where 1 <= it <= 99
+
 pub data Step {
   name: Text,
-  undo: Text?,       // An irreversible step has none.
-  is_retried: Bool,  // It's started again until it succeeds.
+  tries: Tries? = none,  // Without this, a retried step has endless tries, and any other has one.
+  undo: Text?,  // An irreversible step has none.
+  undo_tries: Tries? = none,  // Without this, the undo has endless tries.
+  is_retried: Bool,  // It never fails for good.
   line: Int,
 }
 
@@ -74,13 +79,24 @@ fn Parser.node(edit self) -> Node {
 fn Parser.step(edit self, line: Int) -> Step {
   name = @new_name()
   after_name = @input.offset()
+  tries = @tries()
+  undo_offset = if tries is none { after_name } else { @input.offset() }
   undo: Text? = match @word().1 {
     "undo" => @new_name()
     "irreversible" => none
-    else => fail @input.error_at(after_name, "{name} needs \"undo ACTION\" or \"irreversible\"")
+    else => fail @input.error_at(undo_offset, "{name} needs \"undo ACTION\" or \"irreversible\"")
   }
 
-  Step { name, undo, is_retried: @input.eat_keyword("retry", name_bytes), line }
+  undo_tries: Tries? = if undo is none { none } else { @tries() }
+  Step { name, tries, undo, undo_tries, is_retried: @input.eat_keyword("retry", name_bytes), line }
+}
+
+// This only comes after a name, where no other name can, so "tries" needn't be a keyword.
+fn Parser.tries(edit self) -> Tries? {
+  if not @input.eat_keyword("tries", name_bytes) { return none }
+  (start, word) = @word()
+  if word.parse_digits(10) is some(number) and Tries.of(number) is some(tries) { return tries }
+  fail @input.error_at(start, "expected a number of tries from 1 to 99")
 }
 
 // Steps and undo actions share one set of names, so that an outcome can only mean one call.

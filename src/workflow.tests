@@ -12,6 +12,17 @@ test "steps and groups are read in order" {
   expect parse(text) == [:step(open), :group(:alternatives, [:group(:parallel, [:step(pay)])])]
 }
 
+test "tries may follow a step's name or its undo's, and can be a name too" {
+  step = Step { name: "a", undo: "b", is_retried: false, line: 1 }
+  expect parse("step a tries 1 undo b tries 99")
+    == [:step(Step { ..step, tries: 1, undo_tries: 99 })]
+  expect parse("step tries undo b") == [:step(Step { ..step, name: "tries" })]
+  expect parse("step tries tries 03 undo b") == [:step(Step { ..step, name: "tries", tries: 3 })]
+  expect parse("step a undo tries") == [:step(Step { ..step, undo: "tries" })]
+  expect parse("step a undo tries tries 2")
+    == [:step(Step { ..step, undo: "tries", undo_tries: 2 })]
+}
+
 // Writes a random workflow, with random spacing and comments between its words.
 type Author { rng: random.Rng, text: Text = "", line: Int = 1, steps: Int = 0 }
 
@@ -43,12 +54,22 @@ fn Author.group(edit self, depth: Int) -> Node {
 fn Author.step(edit self) -> Step {
   @steps += 1
   undo: Text? = if @rng.below(2) == 0 { "retry-{@steps}" } else { none }
-  step = Step { name: "step.{@steps}", undo, is_retried: @rng.below(2) == 0, line: @line }
+  var step = Step { name: "step.{@steps}", undo, is_retried: @rng.below(2) == 0, line: @line }
   @write("step")
   @write(step.name)
+  step.tries = @tries()
   @write(if undo is some(action) { "undo {action}" } else { "irreversible" })
+  if undo is not none { step.undo_tries = @tries() }
   if step.is_retried { @write("retry") }
   step
+}
+
+fn Author.tries(edit self) -> Tries? {
+  if @rng.below(2) == 0 { return none }
+  tries = 1 + @rng.below(99)
+  @write("tries")
+  @write("{tries}")
+  tries
 }
 
 test "a workflow is read as it was written" (seed: u64) {
@@ -93,10 +114,24 @@ test mistake_in {
   "step a undo"                              => "1:12 expected a name that begins with a letter"
   "step a undo b\nstep b undo c"             => "2:6 b is already used on line 1"
   "step a undo a"                            => "1:13 a is already used on line 1"
+  "step a tries 2\nstep b undo c"            => "1:15 a needs \"undo ACTION\" or \"irreversible\""
+  "step a tries 2 tries 2 undo b"            => "1:15 a needs \"undo ACTION\" or \"irreversible\""
+  "step a tries2 undo b"                     => "1:7 a needs \"undo ACTION\" or \"irreversible\""
+  "step a tries undo b"                      => "1:14 expected a number of tries from 1 to 99"
+  "step a irreversible tries 2"              => "1:21 expected step, sequence, parallel or alternatives"
+  "step a undo b retry tries 2"              => "1:21 expected step, sequence, parallel or alternatives"
   "parallel \{ }"                            => "1:1 a group needs at least one step"
   "parallel \{ step a undo b\n"              => "1:1 this group is never closed"
   "step a undo b\rstep c irreversible"       => "1:14 a line has to end with LF or CR LF"
   "step a undo b\r\nstep c irreversible\r\n" => "none"
+}
+
+test "a number of tries is a whole number from 1 to 99" {
+  number =
+    each("0", "100", "-1", "+3", "3.0", "3x", "1e1", "1_0", "two", "٣", "", "18446744073709551617")
+  expect mistake_in("step a tries {number}") == "1:14 expected a number of tries from 1 to 99"
+  expect mistake_in("step a undo b\n  tries {number}")
+    == "2:9 expected a number of tries from 1 to 99"
 }
 
 test "a step can be inside 999 groups, but not 1,000" {
