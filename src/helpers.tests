@@ -2,7 +2,8 @@ import ./plans { Plan }
 import ./workflow
 
 // Expands a short form, such as "a par( b! c* )". A step marked ! is irreversible, and one marked *
-// is retried. The undo of a is un_a.
+// is retried. The undo of a is un_a. Before those marks, as in a@3~2*, @ gives the step's tries and
+// ~ gives its undo's.
 pub fn source(short: Str) -> Text {
   lines: List<Text> = short.words().map(word => match word {
     "seq(" => "sequence \{"
@@ -16,9 +17,15 @@ pub fn source(short: Str) -> Text {
 }
 
 fn step_source(word: Str) -> Text {
-  name = word.trim_suffix("*").trim_suffix("!")
-  undo: Text = if word.has('!') { "irreversible" } else { "undo un_{name}" }
-  if word.has('*') { "step {name} {undo} retry" } else { "step {name} {undo}" }
+  (call, undo_tries) = word.trim_suffix("*").trim_suffix("!").cut('~')
+  (name, tries) = call.cut('@')
+  step = "step {with_tries(name, tries)}"
+  undo: Text = if word.has('!') { "irreversible" } else { "undo un_{with_tries(name, undo_tries)}" }
+  if word.has('*') { "{step} {undo} retry" } else { "{step} {undo}" }
+}
+
+fn with_tries(name: Str, tries: Str?) -> Text {
+  if tries is some(number) { "{name} tries {number}" } else { name }
 }
 
 pub fn plan_of(short: Str) -> Plan { plans.flatten(workflow.parse(source(short))) }

@@ -1,10 +1,16 @@
 // What a running workflow does next, given one outcome. The table is a list of these answers.
+import ./counts { Counts }
 import ./plans { Plan }
 import ./consistency { chooses_nothing, has_cause, is_consistent, keeps_to_path, revives_nothing }
 import ./rules { can_happen, standing }
 import ./safety { has_hazard }
+import ./workflow { Tries }
 
-pub data State { phase: Phase, statuses: List<Status> }
+pub data State {
+  phase: Phase,
+  statuses: List<Status>,
+  counts: Counts = Counts.new(),  // These are the failed tries of each step, if it has a limit.
+}
 
 pub type Phase =
   | forward
@@ -56,6 +62,8 @@ pub fn advance(plan: Plan, state: State, outcome: Outcome) -> Move {
   var next = state
   next.record(plan, outcome)
   next.decide_cancel(plan)
+  next.count_answer(plan, outcome)
+  next.forget_counts()
 
   var move = dispatch(plan, next)
   move.actions.refuses_cancel =
@@ -137,6 +145,24 @@ fn State.decide_cancel(edit self, plan: Plan) {
   }
 }
 
+fn State.count_answer(edit self, plan: Plan, outcome: Outcome) {
+  match outcome {
+    :succeeded(step) => @counts.set(step, 0)
+    :failed(step) => @count_failure(step, plan.entries[step].step.tries)
+    :undone(_) | :undo_failed(_) | :cancel => {}
+  }
+}
+
+fn State.count_failure(edit self, step: Size, tries: Tries?) {
+  if tries is not none { @counts.set(step, @counts.get(step) + 1) }
+}
+
+// A step that has failed for good or been given up loses its count, so that states with the same
+// future are equal.
+fn State.forget_counts(edit self) {
+  @counts.retain((step, _) => @statuses[step] is :due | :running)
+}
+
 fn State.succeed(edit self, plan: Plan, step: Size) {
   if @statuses[step] == :draining {
     @statuses[step] = :owed
@@ -161,7 +187,7 @@ fn State.record_failure(edit self, plan: Plan, step: Size) {
   entry = plan.entries[step]
   if @statuses[step] == :draining {
     @statuses[step] = :idle
-  } else if entry.step.is_retried {
+  } else if entry.step.is_retried or @counts.get(step) + 1 < (entry.step.tries else 1) {
     @statuses[step] = :due
   } else if entry.fallback is some(fallback) {
     proof consistency.fallback_is_untouched(plan, self, step, fallback)

@@ -94,3 +94,14 @@ test "nothing is started or undone while a cancel is pending" {
   expect play("par( p!* q!* )", "cancel p- q-") == "p q | . | . | canceled"
   expect play("par( p!* q!* )", "cancel p- q+ p+") == "p q | . | . | p too_late | completed"
 }
+
+test "a step fails for good when its last try does" {
+  expect play("a b@3", "a+ b- b- b- a+") == "a | b | b | b | un_a | failed"
+  expect play("a b@3", "a+ b- b- b+") == "a | b | b | b | completed"
+  expect play("alt( p@2! q@2! )", "p- p- q- q-") == "p | p | q | q | failed"
+}
+
+test "a step that's given up doesn't use the tries that it has left" {
+  expect play("par( a b@3 )", "b- a- b-") == "a b | b | . | failed"
+  expect play("a p@3!", "a+ p- cancel p- a+") == "a | p | p | . | un_a | canceled"
+}

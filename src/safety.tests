@@ -17,6 +17,7 @@ test verdict {
   "a b p!"                          => "accepted"
   "a p! b* q!*"                     => "accepted"
   "p! a b"                          => "a after p, b after p"
+  "p! a@99~2"                       => "a after p"
   "p! q!"                           => "q after p"
   "p! q!* a"                        => "a after p"
   "par( a p! )"                     => "a after p"
