@@ -29,9 +29,10 @@ pub type Status =
   | owed      // It succeeded and has been given up, so it's undone when the steps after it are.
   | undoing
 
+// If a person has the call, a success means that they did it, and a failure that they hand it back.
 pub type Outcome = succeeded(Size) | failed(Size) | undone(Size) | undo_failed(Size) | cancel
 
-// The calls to make, all at once.
+// The calls to make, all at once. One that has no tries left goes to a person, and not its service.
 pub data Actions { starts: List<Size>, undos: List<Size>, refuses_cancel: Bool = false }
 
 pub data Move { actions: Actions, next: State }
@@ -63,7 +64,7 @@ pub fn advance(plan: Plan, state: State, outcome: Outcome) -> Move {
   next.record(plan, outcome)
   next.decide_cancel(plan)
   next.count_answer(plan, outcome)
-  next.forget_counts()
+  next.forget_counts(plan)
 
   var move = dispatch(plan, next)
   move.actions.refuses_cancel =
@@ -97,6 +98,11 @@ pub fn State.possible_outcomes(self) -> List<Outcome> {
 pub fn State.outcome_count(self) -> Size {
   calls = @statuses.count(is_in_flight)
   if calls == 0 { 0 } else { 2 * calls + 1 }
+}
+
+// A person has a call that's in flight although all of its tries have failed.
+pub fn State.is_with_person(self, plan: Plan, step: Size) -> Bool {
+  @statuses[step] is :running | :draining and plan.entries[step].step.tries == @counts.get(step)
 }
 
 pub fn State.ending(self) -> Ending? {
@@ -153,14 +159,21 @@ fn State.count_answer(edit self, plan: Plan, outcome: Outcome) {
   }
 }
 
+// A failure after the last try is a person handing the call back, which gives it fresh tries.
 fn State.count_failure(edit self, step: Size, tries: Tries?) {
-  if tries is not none { @counts.set(step, @counts.get(step) + 1) }
+  some(limit) = tries else return
+  count = @counts.get(step)
+  @counts.set(step, if count < limit { count + 1 } else { 0 })
 }
 
 // A step that has failed for good or been given up loses its count, so that states with the same
-// future are equal.
-fn State.forget_counts(edit self) {
-  @counts.retain((step, _) => @statuses[step] is :due | :running)
+// future are equal. A full count stays while it shows that a person has the step.
+fn State.forget_counts(edit self, plan: Plan) {
+  @counts.retain((step, count) => match @statuses[step] {
+    :due | :running => true
+    :draining => plan.entries[step].step.tries == count
+    :idle | :completed | :owed | :undoing => false
+  })
 }
 
 fn State.succeed(edit self, plan: Plan, step: Size) {

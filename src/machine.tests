@@ -1,7 +1,8 @@
 import ./helpers { plan_of }
 
 // Plays outcomes such as "a+ b- cancel", where + is a success of the step's call and - is a
-// failure. Returns what's done at the start and after each outcome. A dot means nothing.
+// failure. Returns what's done at the start and after each outcome. A dot means nothing, and
+// a question mark is a call that goes to a person.
 fn play(short: Str, outcomes: Str) -> Text {
   plan = plan_of(short)
   var move = begin(plan)
@@ -29,11 +30,15 @@ fn outcome_of(plan: Plan, state: State, word: Str) -> Outcome {
 }
 
 fn shown(plan: Plan, move: Move) -> Text {
-  var words: List<Text> = move.actions.starts.map(step => plan.entries[step].step.name)
-  for step in move.actions.undos { words.push("un_{plan.entries[step].step.name}") }
+  var words = move.actions.starts.map(step => marked_name(plan, move.next, step))
+  for step in move.actions.undos { words.push("un_{marked_name(plan, move.next, step)}") }
   if move.actions.refuses_cancel { words.push("too_late") }
   if move.next.ending() is some(ending) { words.push(ending.name) }
   if words.is_empty() { "." } else { words.join(" ") }
+}
+
+fn marked_name(plan: Plan, state: State, step: Size) -> Text {
+  plan.entries[step].step.name + if state.is_with_person(plan, step) { "?" } else { "" }
 }
 
 test "a sequence runs in order, and is undone in reverse without the step that failed" {
@@ -104,4 +109,27 @@ test "a step fails for good when its last try does" {
 test "a step that's given up doesn't use the tries that it has left" {
   expect play("par( a b@3 )", "b- a- b-") == "a b | b | . | failed"
   expect play("a p@3!", "a+ p- cancel p- a+") == "a | p | p | . | un_a | canceled"
+}
+
+test "a retried step goes to a person after its last try, and comes back with fresh tries" {
+  expect play("a@2* b", "a- a- a- a- a- a+ b- a+") == "a | a | a? | a | a | a? | b | un_a | failed"
+}
+
+test "a step that's given up isn't handed over, but one that a person has is waited for" {
+  expect play("par( a b@1* )", "a- b-") == "a b | . | failed"
+  expect play("par( a b@1* )", "b- a- b+ b+") == "a b | b? | . | un_b | failed"
+  expect play("par( a b@1* )", "b- a- b-") == "a b | b? | . | failed"
+  expect play("alt( par( a b@1* ) c )", "b- a- b-") == "a b | b? | . | c"
+}
+
+test "an irreversible step that a person has keeps a cancel pending" {
+  expect play("a p@1!*", "a+ p- cancel p+") == "a | p | p? | . | too_late completed"
+  expect play("a p@1!*", "a+ p- cancel p- a+") == "a | p | p? | . | un_a | canceled"
+  expect play("a p@1!*", "a+ cancel p- a+") == "a | p | . | un_a | canceled"
+}
+
+test "a step that's held back by a pending cancel keeps its count" {
+  expect play("par( p!* a@2* )", "cancel a- p+ a-") == "p a | . | . | a too_late | a?"
+  expect play("par( p!* a@1* )", "cancel a- p+") == "p a | . | . | a? too_late"
+  expect play("par( p!* a@1* )", "a- cancel a- p+") == "p a | a? | . | . | a too_late"
 }

@@ -17,7 +17,7 @@ data Options {
 type Command =
   | check(file: cli.FileOrDash)  // say whether the workflow is accepted
   | table(file: cli.FileOrDash)  // print the transition table
-  // follow outcomes: NAME:ok, NAME:fail, ok, fail or cancel
+  // follow outcomes: cancel, or ok, fail, done or back, each with or without NAME: before it
   | trace(file: cli.FileOrDash, outcomes: List<Text>)
 
 Options is cli.Cli { max_rows as "--max-rows N", command as "COMMAND" }

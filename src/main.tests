@@ -1,5 +1,5 @@
 // These tests run the real main on a simulated machine.
-import server/scenarios { CommandResult, run_command, start_command }
+import server/scenarios { CommandResult, run_command, start_command, write_file }
 import ./helpers { source }
 
 const claim_flow: [u8] = embed "../examples/claim.flow"
@@ -240,5 +240,114 @@ test "the help lists --max-rows" with scenarios {
   with_tool(() => {
     expect run_command("{each("", "check", "table", "trace")} --help").stdout
       .contains("--max-rows N")
+  })
+}
+
+test "a step whose tries run out fails for good, or is handed over if it's retried" with scenarios {
+  with_tool(() => {
+    flow = """
+      alternatives \{
+        step transfer tries 2 irreversible
+        step cheque irreversible
+      }
+      step letter tries 1 irreversible retry
+      """
+    expect run_command("trace - fail fail ok fail cancel letter:done", input: flow)
+      == CommandResult {
+        stdout: """
+          state  phase           outcome        next       actions
+          begin  -               -              1          start transfer
+          1      forward         transfer:fail  3          retry transfer
+          3      forward         transfer:fail  6          start cheque
+          6      forward         cheque:ok      8          start letter
+          8      committed       letter:fail    10         hand over letter
+          10     committed       cancel         10         refuse cancel
+          10     committed       letter:done    completed  -
+          The workflow has ended as completed.
+
+          """,
+      }
+  })
+}
+
+test "a step that was held back is handed over when the cancel is refused" with scenarios {
+  with_tool(() => {
+    flow = """
+      parallel \{
+        step pay tries 1 irreversible retry
+        step tell tries 2 undo untell retry
+      }
+      """
+    expect run_command("trace - fail fail cancel fail done", input: flow) == CommandResult {
+      stdout: """
+        state  phase           outcome      next       actions
+        begin  -               -            1          start pay, start tell
+        1      forward         pay:fail     3          hand over pay
+        3      forward         tell:fail    9          retry tell
+        9      forward         cancel       19         -
+        19     cancel_pending  tell:fail    25         -
+        25     cancel_pending  pay:done     16         refuse cancel, hand over tell
+        The workflow is waiting for tell (with a person).
+
+        """,
+    }
+  })
+}
+
+test "a step that a person has is waited for when it's given up" with scenarios {
+  with_tool(() => {
+    flow = """
+      step open undo close
+      parallel \{
+        step car tries 1 undo release retry
+        step tries tries 3 undo drop
+        step tow tries 1 undo untow retry
+      }
+      """
+    expect run_command("trace - ok fail cancel fail fail done ok", input: flow) == CommandResult {
+      stdout: """
+        state  phase           outcome       next       actions
+        begin  -               -             1          start open
+        1      forward         open:ok       2          start car, start tries, start tow
+        2      forward         car:fail      5          hand over car
+        5      forward         cancel        21         -
+        21     canceling       tries:fail    50         -
+        50     canceling       tow:fail      83         -
+        83     canceling       car:done      74         undo car with release
+        74     canceling       release:ok    11         undo open with close
+        The workflow is waiting for close.
+
+        """,
+    }
+  })
+}
+
+test "a bare answer is for the first call that can give it" with scenarios {
+  with_tool(() => {
+    write_file("w", source("par( a@1* b c@1* d )"))
+    expect run_command("trace w fail c:fail fail").stdout
+      .ends_with("waiting for a (with a person), c (with a person), d.\n")
+    expect run_command("trace w fail c:fail back done").stdout.ends_with("waiting for a, b, d.\n")
+    for outcomes in ["done", "a:back", "fail a:ok", "fail a:fail", "fail b:done"] {
+      result = run_command("trace w {outcomes}")
+      expect result.exit_code == 1 and result.stderr.contains("doesn't fit")
+    }
+  })
+}
+
+test "tries don't save a workflow from being refused" with scenarios {
+  with_tool(() => {
+    flow = "step pay irreversible\nstep book tries 99 undo unbook tries 2\n"
+    expect run_command("check -", input: flow) == rejected(
+      "-:2: refused: book can fail for good, and may finish after the irreversible pay (line 1)"
+    )
+  })
+}
+
+test "a wrong number of tries is reported with its line and column" with scenarios {
+  with_tool(() => {
+    flow = "step open undo close\nstep book tries 2 undo unbook tries 0\n"
+    expect run_command("check -", input: flow)
+      == rejected("-:2:37: expected a number of tries from 1 to 99")
   })
 }

@@ -1,5 +1,5 @@
 // The wording of what the command prints.
-import ./machine { Actions, Outcome }
+import ./machine { Actions, Outcome, State }
 import ./plans { Plan }
 import ./safety { Hazard }
 import ./tracing { Trace }
@@ -47,22 +47,28 @@ pub fn each_trace_line<E>(run: Trace, emit: fn(Str) fails E) {
 
 // Completes a sentence that begins "the workflow".
 pub fn standing(run: Trace) -> Text {
-  if run.compiled.states[run.state].ending() is some(ending) { return "has ended as {ending.name}" }
+  state = run.compiled.states[run.state]
+  if state.ending() is some(ending) { return "has ended as {ending.name}" }
   plan = run.compiled.plan
-  var calls = List<Str>()
+  var calls = List<Text>()
   for row in run.choices() {
-    if row.outcome is :succeeded(step) { calls.push(step_name(plan, step)) }
-    if row.outcome is :undone(step) { calls.push(undo_name(plan, step)) }
+    (step, name) = match row.outcome {
+      :succeeded(answered) => (answered, step_name(plan, answered))
+      :undone(answered) => (answered, undo_name(plan, answered))
+      :failed(_) | :undo_failed(_) | :cancel => continue
+    }
+
+    calls.push(if state.is_with_person(plan, step) { "{name} (with a person)" } else { name })
   }
 
   "is waiting for {calls.join(", ")}"
 }
 
 // Finds the outcome that a word stands for, among those that can come next. It's written as in the
-// table, except that a bare "ok" or "fail" is for the first call in flight.
+// table, except that a bare answer, such as "ok" or "done", is for the first call that can give it.
 pub fn read_outcome(run: Trace, word: Str) -> Outcome? {
   for row in run.choices() {
-    text = outcome_text(run.compiled.plan, row.outcome)
+    text = outcome_text(run.compiled.plan, run.compiled.states[run.state], row.outcome)
     if text == word or text.cut(':').1 == word { return row.outcome }
   }
 
@@ -102,17 +108,18 @@ fn Layout.opening(self) -> Text {
     "-",
     "-",
     @labels[opening.next],
-    actions_text(@compiled.plan, opening.actions, none),
+    actions_text(@compiled.plan, opening.actions, none, @compiled.states[opening.next]),
   )
 }
 
 fn Layout.row(self, state: Size, row: Row) -> Text {
+  next = @compiled.states[row.transition.next]
   @line(
     @labels[state],
     @compiled.states[state].phase.name,
-    outcome_text(@compiled.plan, row.outcome),
+    outcome_text(@compiled.plan, @compiled.states[state], row.outcome),
     @labels[row.transition.next],
-    actions_text(@compiled.plan, row.transition.actions, row.outcome),
+    actions_text(@compiled.plan, row.transition.actions, row.outcome, next),
   )
 }
 
@@ -127,18 +134,26 @@ fn Layout.line(self, state: Str, phase: Str, outcome: Str, next: Str, actions: S
   "{cells.join("  ")}  {actions}\n"
 }
 
-fn outcome_text(plan: Plan, outcome: Outcome) -> Text {
+fn outcome_text(plan: Plan, state: State, outcome: Outcome) -> Text {
   match outcome {
-    :succeeded(step) => "{step_name(plan, step)}:ok"
-    :failed(step) => "{step_name(plan, step)}:fail"
+    :succeeded(step) => "{step_name(plan, step)}:{success_word(plan, state, step)}"
+    :failed(step) => "{step_name(plan, step)}:{failure_word(plan, state, step)}"
     :undone(step) => "{undo_name(plan, step)}:ok"
     :undo_failed(step) => "{undo_name(plan, step)}:fail"
     :cancel => "cancel"
   }
 }
 
-// A call is shown as a retry if its own failure is the cause.
-fn actions_text(plan: Plan, actions: Actions, cause: Outcome?) -> Text {
+fn success_word(plan: Plan, state: State, step: Size) -> Str {
+  if state.is_with_person(plan, step) { "done" } else { "ok" }
+}
+
+fn failure_word(plan: Plan, state: State, step: Size) -> Str {
+  if state.is_with_person(plan, step) { "back" } else { "fail" }
+}
+
+// A call that's sent to its service is shown as a retry if its own failure is the cause.
+fn actions_text(plan: Plan, actions: Actions, cause: Outcome?, next: State) -> Text {
   var parts = List<Text>()
   if actions.refuses_cancel { parts.push("refuse cancel") }
   for step in actions.undos {
@@ -152,7 +167,14 @@ fn actions_text(plan: Plan, actions: Actions, cause: Outcome?) -> Text {
   }
 
   for step in actions.starts {
-    verb = if cause == Outcome.failed(step) { "retry" } else { "start" }
+    verb = if next.is_with_person(plan, step) {
+      "hand over"
+    } else if cause == Outcome.failed(step) {
+      "retry"
+    } else {
+      "start"
+    }
+
     parts.push("{verb} {step_name(plan, step)}")
   }
 

@@ -190,11 +190,12 @@ fn compare_one_run(edit rng: random.Rng, task: Task, plan: Plan) {
   odds_of_trouble = 2 + rng.below(20)
   var current = Model { task }, move = machine.begin(plan), cause: Outcome? = none, word: Text = ""
   loop {
-    expect actions_in(actions_text(plan, move.actions, cause)) == actions_after(edit current, word)
+    expect actions_in(actions_text(plan, move.actions, cause, move.next))
+      == actions_after(edit current, word)
     expect move.next.ending().map(ending => "{ending.name}") == current.ending
 
     outcomes = move.next.possible_outcomes()
-    expect outcomes.map(outcome => outcome_text(plan, outcome)) == current.outcomes()
+    expect outcomes.map(outcome => outcome_text(plan, move.next, outcome)) == current.outcomes()
     if outcomes.is_empty() { return }
 
     // Each call in flight has a success and then a failure, and the cancel comes last.
@@ -205,7 +206,7 @@ fn compare_one_run(edit rng: random.Rng, task: Task, plan: Plan) {
       outcomes[success + Int(rng.below(odds_of_trouble) == 0)]
     }
 
-    word = outcome_text(plan, outcome)
+    word = outcome_text(plan, move.next, outcome)
     cause = outcome
     move = machine.advance(plan, move.next, outcome)
   }
