@@ -9,7 +9,7 @@ import ./workflow { Tries }
 pub data State {
   phase: Phase,
   statuses: List<Status>,
-  counts: Counts = Counts.new(),  // These are the failed tries of each step, if it has a limit.
+  counts: Counts = Counts.new(),  // These are failed tries, of a step and later of its undo.
 }
 
 pub type Phase =
@@ -102,7 +102,11 @@ pub fn State.outcome_count(self) -> Size {
 
 // A person has a call that's in flight although all of its tries have failed.
 pub fn State.is_with_person(self, plan: Plan, step: Size) -> Bool {
-  @statuses[step] is :running | :draining and plan.entries[step].step.tries == @counts.get(step)
+  match @statuses[step] {
+    :running | :draining => plan.entries[step].step.tries == @counts.get(step)
+    :undoing => plan.entries[step].step.undo_tries == @counts.get(step)
+    :idle | :due | :completed | :owed => false
+  }
 }
 
 pub fn State.ending(self) -> Ending? {
@@ -153,9 +157,10 @@ fn State.decide_cancel(edit self, plan: Plan) {
 
 fn State.count_answer(edit self, plan: Plan, outcome: Outcome) {
   match outcome {
-    :succeeded(step) => @counts.set(step, 0)
+    :succeeded(step) | :undone(step) => @counts.set(step, 0)
     :failed(step) => @count_failure(step, plan.entries[step].step.tries)
-    :undone(_) | :undo_failed(_) | :cancel => {}
+    :undo_failed(step) => @count_failure(step, plan.entries[step].step.undo_tries)
+    :cancel => {}
   }
 }
 
@@ -170,9 +175,9 @@ fn State.count_failure(edit self, step: Size, tries: Tries?) {
 // future are equal. A full count stays while it shows that a person has the step.
 fn State.forget_counts(edit self, plan: Plan) {
   @counts.retain((step, count) => match @statuses[step] {
-    :due | :running => true
+    :due | :running | :owed | :undoing => true
     :draining => plan.entries[step].step.tries == count
-    :idle | :completed | :owed | :undoing => false
+    :idle | :completed => false
   })
 }
 

@@ -133,3 +133,14 @@ test "a step that's held back by a pending cancel keeps its count" {
   expect play("par( p!* a@1* )", "cancel a- p+") == "p a | . | . | a? too_late"
   expect play("par( p!* a@1* )", "a- cancel a- p+") == "p a | a? | . | . | a too_late"
 }
+
+test "an undo has its own count, and the steps before it wait while a person has it" {
+  expect play("a b@2~2 c", "a+ b- b+ c- b- b- b- b- b- b+")
+    == "a | b | b | c | un_b | un_b | un_b? | un_b | un_b | un_b? | un_a"
+  expect play("a@1~1*", "a- cancel a+ a-") == "a | a? | . | un_a | un_a?"
+}
+
+test "an undo is never given up" {
+  expect play("alt( seq( a~2 b ) c )", "a+ b- a- cancel a- a+")
+    == "a | b | un_a | un_a | . | un_a? | canceled"
+}

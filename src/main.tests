@@ -351,3 +351,93 @@ test "a wrong number of tries is reported with its line and column" with scenari
       == rejected("-:2:37: expected a number of tries from 1 to 99")
   })
 }
+
+test "the table counts a step's tries, and its undo's" with scenarios {
+  with_tool(() => {
+    flow = """
+      step book tries 2 undo unbook tries 2
+      """
+    expect run_command("table -", input: flow) == CommandResult {
+      stdout: """
+        state  phase           outcome      next       actions
+        begin  -               -            1          start book
+        1      forward         book:ok      completed  -
+        1      forward         book:fail    2          retry book
+        1      forward         cancel       3          -
+        2      forward         book:ok      completed  -
+        2      forward         book:fail    failed     -
+        2      forward         cancel       3          -
+        3      canceling       book:ok      4          undo book with unbook
+        3      canceling       book:fail    canceled   -
+        3      canceling       cancel       3          -
+        4      canceling       unbook:ok    canceled   -
+        4      canceling       unbook:fail  5          retry unbook
+        4      canceling       cancel       4          -
+        5      canceling       unbook:ok    canceled   -
+        5      canceling       unbook:fail  6          hand over unbook
+        5      canceling       cancel       5          -
+        6      canceling       unbook:done  canceled   -
+        6      canceling       unbook:back  4          retry unbook
+        6      canceling       cancel       6          -
+
+        """,
+    }
+  })
+}
+
+test "an undo that a person hands back has fresh tries" with scenarios {
+  with_tool(() => {
+    flow = """
+      step open undo close
+      parallel \{
+        step order tries 3 undo return tries 2
+        step book tries 2 undo unbook
+      }
+      step pay irreversible
+      """
+    expect run_command(
+      "trace - ok fail ok book:fail book:fail fail fail back fail fail done ok",
+      input: flow,
+    )
+      == CommandResult {
+        stdout: """
+          state  phase           outcome      next       actions
+          begin  -               -            1          start open
+          1      forward         open:ok      2          start order, start book
+          2      forward         order:fail   5          retry order
+          5      forward         order:ok     4          -
+          4      forward         book:fail    11         retry book
+          11     forward         book:fail    22         undo order with return
+          22     failing         return:fail  33         retry return
+          33     failing         return:fail  38         hand over return
+          38     failing         return:back  22         retry return
+          22     failing         return:fail  33         retry return
+          33     failing         return:fail  38         hand over return
+          38     failing         return:done  30         undo open with close
+          30     failing         close:ok     failed     -
+          The workflow has ended as failed.
+
+          """,
+      }
+  })
+}
+
+test "ok doesn't fit a call that a person has" with scenarios {
+  with_tool(() => {
+    flow = "step book undo unbook tries 1\n"
+    expect run_command("trace - cancel ok fail ok", input: flow) == CommandResult {
+      exit_code: 1,
+      stdout: """
+        state  phase           outcome      next       actions
+        begin  -               -            1          start book
+        1      forward         cancel       2          -
+        2      canceling       book:ok      3          undo book with unbook
+        3      canceling       unbook:fail  4          hand over unbook
+        The workflow is waiting for unbook (with a person).
+
+        """,
+      stderr: "claimflow: outcome 4, \"ok\", doesn't fit: "
+        + "the workflow is waiting for unbook (with a person)\n",
+    }
+  })
+}

@@ -138,8 +138,8 @@ fn outcome_text(plan: Plan, state: State, outcome: Outcome) -> Text {
   match outcome {
     :succeeded(step) => "{step_name(plan, step)}:{success_word(plan, state, step)}"
     :failed(step) => "{step_name(plan, step)}:{failure_word(plan, state, step)}"
-    :undone(step) => "{undo_name(plan, step)}:ok"
-    :undo_failed(step) => "{undo_name(plan, step)}:fail"
+    :undone(step) => "{undo_name(plan, step)}:{success_word(plan, state, step)}"
+    :undo_failed(step) => "{undo_name(plan, step)}:{failure_word(plan, state, step)}"
     :cancel => "cancel"
   }
 }
@@ -158,7 +158,9 @@ fn actions_text(plan: Plan, actions: Actions, cause: Outcome?, next: State) -> T
   if actions.refuses_cancel { parts.push("refuse cancel") }
   for step in actions.undos {
     parts.push(
-      if cause == Outcome.undo_failed(step) {
+      if next.is_with_person(plan, step) {
+        "hand over {undo_name(plan, step)}"
+      } else if cause == Outcome.undo_failed(step) {
         "retry {undo_name(plan, step)}"
       } else {
         "undo {step_name(plan, step)} with {undo_name(plan, step)}"
