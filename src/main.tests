@@ -441,3 +441,11 @@ test "ok doesn't fit a call that a person has" with scenarios {
     }
   })
 }
+
+test "a hand over is listed where its retry would have been" with scenarios {
+  with_tool(() => {
+    flow = source("par( p!* a* b@1* c@2* )")
+    expect run_command("trace - cancel a:fail b:fail c:fail p:ok", input: flow).stdout
+      .contains("  refuse cancel, start a, hand over b, start c\n")
+  })
+}

@@ -1,9 +1,18 @@
-// A plain interpreter of nested workflows, written from the spec and NOTES.md. It walks the tree
-// again after each outcome, and shares no code with the compiler.
+// A plain interpreter of nested workflows, written from the spec, README.md and NOTES.md. It walks
+// the tree again after each outcome, and shares no code with the compiler.
 
 pub type Task = step(Step) | sequence(List<Task>) | parallel(List<Task>) | alternatives(List<Task>)
 
-pub data Step { name: Text, is_irreversible: Bool, is_retried: Bool, stage: Stage = :fresh }
+pub data Step {
+  name: Text,
+  is_irreversible: Bool,
+  is_retried: Bool,
+  call: Call = Call {},
+  undo: Call = Call {},
+  stage: Stage = :fresh,
+}
+
+pub data Call { tries: Int? = none, failures: Int = 0, is_with_person: Bool = false }
 pub type Stage = fresh | running | succeeded | failed | undoing | undone
 
 pub data Model {
@@ -24,10 +33,8 @@ pub fn Task.steps(self) -> List<Step> {
 pub fn Model.outcomes(self) -> List<Text> {
   var outcomes = List<Text>()
   for step in @task.steps() {
-    if step.stage == :running { outcomes.append(["{step.name}:ok", "{step.name}:fail"]) }
-    if step.stage == :undoing {
-      outcomes.append(["un_{step.name}:ok", "un_{step.name}:fail"])
-    }
+    if step.stage == :running { outcomes.append(step.call.outcomes(step.name)) }
+    if step.stage == :undoing { outcomes.append(step.undo.outcomes("un_{step.name}")) }
   }
 
   if @ending is none { outcomes.push("cancel") }
@@ -45,7 +52,8 @@ pub fn Model.phase(self) -> Str {
   if @task.is_lost() { "failing" } else { "forward" }
 }
 
-// Returns the names of the calls to make, and "refuse" if a cancel is refused.
+// Returns the names of the calls to send, "hand over NAME" for each that goes to a person, and
+// "refuse" if a cancel is refused.
 pub fn Model.hear(edit self, outcome: Str) -> List<Text> {
   if outcome == "cancel" and not @task.is_lost() { @wants_cancel = true }
   @task.record(outcome)
@@ -71,18 +79,44 @@ pub fn Model.hear(edit self, outcome: Str) -> List<Text> {
 
 fn Task.record(edit self, outcome: Str) {
   match edit self {
-    :step(step) => {
-      if outcome == "{step.name}:ok" or outcome == "un_{step.name}:fail" { step.stage = :succeeded }
-      if outcome == "{step.name}:fail" {
-        step.stage = if step.is_retried { :fresh } else { :failed }
-      }
-
-      if outcome == "un_{step.name}:ok" { step.stage = :undone }
-    }
+    :step(step) => step.record(outcome)
     :sequence(tasks) | :parallel(tasks) | :alternatives(tasks) => for edit task in tasks {
       task.record(outcome)
     }
   }
+}
+
+fn Step.record(edit self, outcome: Str) {
+  (name, some(answer)) = outcome.cut(':') else return
+  is_success = answer is "ok" | "done"
+  if name == "un_{@name}" {
+    @undo.hear(answer)
+    @stage = if is_success { :undone } else { :succeeded }
+  } else if name == @name {
+    @call.hear(answer)
+    if is_success {
+      @stage = :succeeded
+    } else if @is_retried or (@call.tries is not none and @call.tries != @call.failures) {
+      @stage = :fresh
+    } else {
+      @stage = :failed
+      @call.failures = 0
+    }
+  }
+}
+
+fn Call.outcomes(self, name: Str) -> List<Text> {
+  if @is_with_person { ["{name}:done", "{name}:back"] } else { ["{name}:ok", "{name}:fail"] }
+}
+
+fn Call.hear(edit self, answer: Str) {
+  @is_with_person = false
+  @failures = if answer == "fail" and @tries is not none { @failures + 1 } else { 0 }
+}
+
+fn Call.make(edit self, name: Str) -> Text {
+  @is_with_person = @tries == @failures
+  if @is_with_person { "hand over {name}" } else { name }
 }
 
 fn Task.is_lost(self) -> Bool {
@@ -100,7 +134,7 @@ fn Task.go_forward(edit self, edit calls: List<Text>) -> Bool {
     :step(step) => {
       if step.stage == :fresh {
         step.stage = :running
-        calls.push(step.name)
+        calls.push(step.call.make(step.name))
       }
 
       is_complete = step.stage == :succeeded
@@ -125,9 +159,10 @@ fn Task.unwind(edit self, edit calls: List<Text>) -> Bool {
   var is_clear = true
   match edit self {
     :step(step) => {
+      step.call.failures = 0  // The step has been given up.
       if step.stage == :succeeded {
         step.stage = :undoing
-        calls.push("un_{step.name}")
+        calls.push(step.undo.make("un_{step.name}"))
       }
 
       is_clear = step.stage is not :running | :undoing

@@ -33,13 +33,16 @@ fn actions_after(edit current: Model, outcome: Str) -> List<Text> {
 
 fn wording(call: Str, outcome: Str) -> Text {
   if call == "refuse" { return "refuse cancel" }
-  if outcome == "{call}:fail" { return "retry {call}" }
+  if call.starts_with("hand over ") { return call }
+  if outcome == "{call}:fail" or outcome == "{call}:back" { return "retry {call}" }
   if call.strip_prefix("un_") is some(step) { "undo {step} with {call}" } else { "start {call}" }
 }
 
 fn short_form(task: Task) -> Text {
   match task {
     :step(step) => step.name
+      + (if step.call.tries is some(tries) { "@{tries}" } else { "" })
+      + (if step.undo.tries is some(tries) { "~{tries}" } else { "" })
       + (if step.is_irreversible { "!" } else { "" })
       + (if step.is_retried { "*" } else { "" })
     :sequence(tasks) => "seq( {tasks.map(short_form).join(" ")} )"
@@ -74,9 +77,12 @@ fn compare_with_model(task: Task) -> Bool {
   rows = printed_rows(compiled)
   var first = Model { task }
   expect actions_after(edit first, "") == rows["begin"][0].actions
-  var seen = Set.of([(rows["begin"][0].next, first)]), at = 0
-  while at < seen.size {
-    (state, current) = copy seen.key_at(at)
+
+  // The model forgets counts too, so each of its states has to be just one of the table's.
+  var state_of = Map.of_pairs([(first, rows["begin"][0].next)]), at = 0
+  while at < state_of.size {
+    current = copy state_of.key_at(at)
+    state = copy state_of[current]
     at += 1
     if current.ending is some(ending) {
       expect state == ending
@@ -86,9 +92,9 @@ fn compare_with_model(task: Task) -> Bool {
     expect rows[state].map(row => row.outcome) == current.outcomes()
     for row in rows[state] {
       expect row.phase == current.phase()
-      var next = current
+      var next = copy current
       expect actions_after(edit next, row.outcome) == row.actions
-      seen.put((row.next, next))
+      expect state_of.get_or_insert(next, row.next) == row.next
     }
   }
 
@@ -115,6 +121,18 @@ test "every workflow of three steps agrees with the model" {
   inner = each(0..3)
   _ = compare_with_model(group(outer, [group(inner, [a, b]), c]))
   _ = compare_with_model(group(outer, [a, group(inner, [b, c])]))
+}
+
+// Each call has no limit, or one of 1 or 2 tries.
+fn each_limited_step(name: Str) -> Task {
+  is_irreversible = each(false, true)
+  call = model.Call { tries: each(none, some(1), some(2)) }
+  undo = model.Call { tries: if is_irreversible { none } else { each(none, some(1), some(2)) } }
+  :step(model.Step { name, is_irreversible, is_retried: each(false, true), call, undo })
+}
+
+test "every workflow of two steps with tries agrees with the model" {
+  _ = compare_with_model(group(each(0..3), [each_limited_step("a"), each_limited_step("b")]))
 }
 
 // Makes the steps numbered `start..end`. Those before `pivot` are undoable and those after it are
@@ -144,6 +162,32 @@ test "larger workflows agree with the model" (seed: u64) {
   size = 4 + rng.below(3)
   pivot = rng.below(2 * size)
   _ = compare_with_model(random_task(edit rng, 0, size, pivot))
+}
+
+fn random_call(edit rng: random.Rng, most_tries: Int) -> model.Call {
+  model.Call { tries: if rng.below(2) == 0 { none } else { 1 + rng.below(most_tries) } }
+}
+
+fn with_tries(edit rng: random.Rng, task: Task, most: Int) -> Task {
+  match task {
+    :step(step) => :step(model.Step {
+      ..step,
+      call: random_call(edit rng, most),
+      undo: random_call(edit rng, most),
+    })
+    :sequence(tasks) => :sequence(tasks.map(inner => with_tries(edit rng, inner, most)))
+    :parallel(tasks) => :parallel(tasks.map(inner => with_tries(edit rng, inner, most)))
+    :alternatives(tasks) => :alternatives(tasks.map(inner => with_tries(edit rng, inner, most)))
+  }
+}
+
+test "larger workflows with tries agree with the model" (seed: u64) {
+  set_time_limit(120s)
+  var rng = random.new(seed)
+  size = 3 + rng.below(2)
+  pivot = rng.below(2 * size)
+  task = random_task(edit rng, 0, size, pivot)
+  _ = compare_with_model(with_tries(edit rng, task, 3))
 }
 
 // Makes any mix of steps and groups, including groups of one member.
@@ -217,6 +261,15 @@ test "workflows of up to 40 steps agree with the model along random paths" (seed
   set_time_limit(120s)
   var rng = random.new(seed)
   task = mended(ragged_task(edit rng, 0, 7 + rng.below(34)))
+  safe = safety.accept(plan_of(short_form(task)))
+  for _ in 0..5 { compare_one_run(edit rng, task, safe.plan) }
+}
+
+test "workflows of up to 40 steps with tries agree with the model along random paths" (seed: u64) {
+  set_time_limit(120s)
+  var rng = random.new(seed)
+  plain = mended(ragged_task(edit rng, 0, 5 + rng.below(36)))
+  task = with_tries(edit rng, plain, 2)
   safe = safety.accept(plan_of(short_form(task)))
   for _ in 0..5 { compare_one_run(edit rng, task, safe.plan) }
 }
