@@ -9,6 +9,7 @@ import ./safety { has_hazard, is_hazard }
 
 pub spec fn is_consistent(plan: Plan, state: State) -> Bool {
   state.statuses.size == plan.entries.size
+    and state.counts.is_within(plan.entries.size)
     and tries_one_alternative(plan, state)
     and keeps_order(plan, state)
     and has_whole_path(plan, state)
@@ -128,14 +129,23 @@ pub spec fn revives_nothing(plan: Plan, before: State, after: State) -> Bool {
   }
 }
 
-// A step that has succeeded, or failed for good, has had its turn.
-pub spec fn ends_turn(plan: Plan, outcome: Outcome, next: State) -> Bool {
+// The step isn't marked retry, and has no try left after this one.
+pub spec fn is_on_last_try(plan: Plan, state: State, step: Int) -> Bool {
+  require 0 <= step < plan.entries.size
+
+  not plan.entries[step].step.is_retried
+    and state.counts.get(step) + 1 >= (plan.entries[step].step.tries else 1)
+}
+
+// A step that has succeeded, failed for good or failed after it was given up has had its turn.
+pub spec fn ends_turn(plan: Plan, state: State, outcome: Outcome, next: State) -> Bool {
   require next.statuses.size == plan.entries.size
 
   match outcome {
     :succeeded(step) => step < plan.entries.size and not may_succeed(plan, next, step)
     :failed(step) => step < plan.entries.size
-      and (plan.entries[step].step.is_retried or not may_succeed(plan, next, step))
+      and (not may_succeed(plan, next, step)
+        or (state.statuses.get(step) == :running and not is_on_last_try(plan, state, step)))
     :undone(_) | :undo_failed(_) | :cancel => true
   }
 }
@@ -144,7 +154,7 @@ pub spec fn ends_turn(plan: Plan, outcome: Outcome, next: State) -> Bool {
 pub spec fn keeps_to_path(plan: Plan, state: State, outcome: Outcome, next: State) -> Bool {
   next.statuses.size == plan.entries.size
     and revives_nothing(plan, state, next)
-    and ends_turn(plan, outcome, next)
+    and ends_turn(plan, state, outcome, next)
     and every step in 0..plan.entries.size {
       if next.statuses[step] == :completed {
         outcome == :succeeded(step) or state.statuses.get(step) == :completed
@@ -177,22 +187,33 @@ pub spec fn is_first_try(plan: Plan, state: State) -> Bool {
 pub spec fn has_cause(plan: Plan, state: State, outcome: Outcome, next: State) -> Bool {
   opaque
 
-  explains_phase(plan, state.phase, outcome, next.phase)
+  explains_phase(plan, state, outcome, next.phase)
     and next.statuses.size == state.statuses.size
     and every step in 0..state.statuses.size {
       if is_chosen(next.statuses[step]) and not is_chosen(state.statuses[step]) {
         outcome is :failed(failed)
-          and state.statuses.get(failed) == :running
+          and fails_for_good(plan, state, failed)
           and takes_over(plan, failed, step)
       }
     }
 }
 
-pub spec fn explains_phase(plan: Plan, phase: Phase, outcome: Outcome, next: Phase) -> Bool {
+// Whether a failure of the step, in this state, is one for good.
+pub spec fn fails_for_good(plan: Plan, state: State, step: Size) -> Bool {
+  step < plan.entries.size
+    and state.statuses.get(step) == :running
+    and is_on_last_try(plan, state, step)
+}
+
+pub spec fn explains_phase(plan: Plan, state: State, outcome: Outcome, next: Phase) -> Bool {
+  phase = state.phase
   match next {
     :forward => phase == :forward and outcome != :cancel
     :cancel_pending | :canceling => phase is :cancel_pending | :canceling or outcome == :cancel
-    :failing => phase == :failing or (outcome is :failed(step) and is_last_resort(plan, step))
+    :failing => phase == :failing
+      or (outcome is :failed(step)
+        and fails_for_good(plan, state, step)
+        and is_last_resort(plan, step))
     :committed => true  // This one is explained by `keeps_irreversible`.
   }
 }

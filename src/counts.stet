@@ -3,16 +3,31 @@
 
 // The items are in order of their steps, so that the same counts always make equal values.
 pub type Counts { items: List<Count> = [] }
+  claim every later in 0..@items.size {
+    every earlier in 0..later { @items[earlier].step < @items[later].step }
+  }
 
-data Count { step: Size, failures: Int }
+data Count { step: Size, failures: Size }
 
-pub fn Counts.new() -> Counts { Counts {} }
+pub spec fn Counts.is_within(self, steps: Int) -> Bool {
+  every item in @items { item.step < steps }
+}
 
-pub fn Counts.get(self, step: Int) -> Int {
+pub fn Counts.new() -> Counts {
+  claim every step: Int { result.get(step) == 0 }
+
+  Counts {}
+}
+
+pub fn Counts.get(self, step: Int) -> Size {
   @items.first_where(item => item.step == step)?.failures else 0
 }
 
-pub fn Counts.set(edit self, step: Size, failures: Int) {
+pub fn Counts.set(edit self, step: Size, failures: Size) {
+  claim every other: Int {
+    @get(other) == if other == step { failures } else { (old self).get(other) }
+  }
+
   @items.retain(item => item.step != step)
   if failures == 0 { return }
   at = @items.find_where(item => item.step > step) else @items.size
@@ -20,6 +35,15 @@ pub fn Counts.set(edit self, step: Size, failures: Int) {
 }
 
 // Sets the other counts to 0.
-pub fn Counts.retain(edit self, is_kept: fn(Size, Int) -> Bool) {
+pub fn Counts.retain(edit self, is_kept: fn(Size, Size) -> Bool) {
+  claim every step: Size {
+    @get(step)
+      == if (old self).get(step) > 0 and is_kept(step, (old self).get(step)) {
+        (old self).get(step)
+      } else {
+        0
+      }
+  }
+
   @items.retain(item => is_kept(item.step, item.failures))
 }

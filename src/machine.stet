@@ -63,8 +63,10 @@ pub fn advance(plan: Plan, state: State, outcome: Outcome) -> Move {
   var next = state
   next.record(plan, outcome)
   next.decide_cancel(plan)
+  spec decided = next
   next.count_answer(plan, outcome)
   next.forget_counts(plan)
+  proof consistency.recounting(plan, state, outcome, decided, next)
 
   var move = dispatch(plan, next)
   move.actions.refuses_cancel =
@@ -102,6 +104,8 @@ pub fn State.outcome_count(self) -> Size {
 
 // A person has a call that's in flight although all of its tries have failed.
 pub fn State.is_with_person(self, plan: Plan, step: Size) -> Bool {
+  claim result == rules.is_with_person(plan, self, step)
+
   match @statuses[step] {
     :running | :draining => plan.entries[step].step.tries == @counts.get(step)
     :undoing => plan.entries[step].step.undo_tries == @counts.get(step)
@@ -156,6 +160,10 @@ fn State.decide_cancel(edit self, plan: Plan) {
 }
 
 fn State.count_answer(edit self, plan: Plan, outcome: Outcome) {
+  claim every step in 0..plan.entries.size {
+    @counts.get(step) == rules.count_after(plan, old self, outcome, step)
+  }
+
   match outcome {
     :succeeded(step) | :undone(step) => @counts.set(step, 0)
     :failed(step) => @count_failure(step, plan.entries[step].step.tries)
@@ -174,6 +182,13 @@ fn State.count_failure(edit self, step: Size, tries: Tries?) {
 // A step that has failed for good or been given up loses its count, so that states with the same
 // future are equal. A full count stays while it shows that a person has the step.
 fn State.forget_counts(edit self, plan: Plan) {
+  proved require @statuses.size == plan.entries.size, @counts.is_within(plan.entries.size)
+  claim @counts.is_within(plan.entries.size)
+  claim never panics
+  claim every step in 0..plan.entries.size {
+    @counts.get(step) == rules.count_kept(plan, self, step, (old @counts).get(step))
+  }
+
   @counts.retain((step, count) => match @statuses[step] {
     :due | :running | :owed | :undoing => true
     :draining => plan.entries[step].step.tries == count
@@ -278,6 +293,11 @@ fn dispatch(plan: Plan, state: State) -> Move {
   proved require if state.phase == :cancel_pending { state.statuses.has(:running) }
   claim is_consistent(plan, result.next) and revives_nothing(plan, state, result.next)
   claim result.next.phase == state.phase and chooses_nothing(state, result.next)
+  claim result.next.counts == state.counts
+  claim every step in 0..state.statuses.size {
+    result.next.statuses[step] == consistency.dispatched(plan, state, step)
+  }
+
   claim not rules.is_stuck(result.next)
   claim never panics
   claim result.next.statuses.size == state.statuses.size

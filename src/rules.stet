@@ -81,10 +81,56 @@ pub spec fn answers_cancel(state: State, outcome: Outcome, actions: Actions, nex
   }
 }
 
+// The call is in flight with all of its tries used, so it wasn't sent to its service.
+pub spec fn is_with_person(plan: Plan, state: State, step: Int) -> Bool {
+  some(entry) = plan.entries.get(step) else return false
+  match standing(state, step) {
+    :running => entry.step.tries == state.counts.get(step)
+    :undoing => entry.step.undo_tries == state.counts.get(step)
+    :clear | :completed => false
+  }
+}
+
+// A failure adds to a limited call's count. A success clears it, and so does being handed back.
+pub spec fn count_after(plan: Plan, state: State, outcome: Outcome, step: Int) -> Int {
+  require 0 <= step < plan.entries.size
+
+  count = state.counts.get(step)
+  tries = match outcome {
+    :succeeded(answered) | :undone(answered) if answered == step => return 0
+    :failed(answered) if answered == step => plan.entries[step].step.tries
+    :undo_failed(answered) if answered == step => plan.entries[step].step.undo_tries
+    else => return count
+  }
+
+  some(limit) = tries else return count
+  if count < limit { count + 1 } else { 0 }
+}
+
+// A count only lasts while its call may be made again, or shows that a person has that call.
+pub spec fn count_kept(plan: Plan, next: State, step: Int, count: Int) -> Int {
+  require 0 <= step < plan.entries.size
+
+  match next.statuses.get(step) {
+    some(:due | :running | :owed | :undoing) => count
+    some(:draining) if plan.entries[step].step.tries == count => count
+    else => 0
+  }
+}
+
+pub spec fn counts_fit(plan: Plan, state: State, outcome: Outcome, next: State) -> Bool {
+  opaque
+
+  every step in 0..plan.entries.size {
+    next.counts.get(step) == count_kept(plan, next, step, count_after(plan, state, outcome, step))
+  }
+}
+
 pub spec fn is_sound_opening(plan: Plan, actions: Actions, next: State) -> Bool {
   next.statuses.size == plan.entries.size
     and actions.undos.size == 0
     and not actions.refuses_cancel
+    and (every step in 0..plan.entries.size { next.counts.get(step) == 0 })
     and calls_are_in_flight(actions, next)
     and every step in 0..plan.entries.size { calls_fit(:clear, actions, next, step) }
 }
@@ -100,6 +146,7 @@ pub spec fn is_sound_move(
     and undoes_in_reverse(plan, actions, next)
     and holds_for_cancel(actions, next)
     and answers_cancel(state, outcome, actions, next)
+    and counts_fit(plan, state, outcome, next)
     and calls_are_in_flight(actions, next)
     and every step in 0..plan.entries.size {
       calls_fit(standing_after(state, outcome, step), actions, next, step)

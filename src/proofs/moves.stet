@@ -3,6 +3,7 @@ part of consistency
 
 pub proof fn beginning(plan: Plan, state: State) {
   require state.phase == :forward, state.statuses.size == plan.entries.size
+  require state.counts.is_within(plan.entries.size)
   require every step in 0..plan.entries.size {
     state.statuses[step] == if plan.first_choice.has(step) { Status.due } else { :idle }
   }
@@ -39,7 +40,7 @@ pub proof fn failure_comes_first(plan: Plan, state: State, fallible: Int) {
 
 pub proof fn unwinding(plan: Plan, before: State, after: State) {
   require before.statuses.size == plan.entries.size, after.statuses.size == plan.entries.size
-  require is_unwinding(after.phase)
+  require is_unwinding(after.phase), after.counts.is_within(plan.entries.size)
   require every step in 0..plan.entries.size {
     after.statuses[step] == machine.given_up(before.statuses[step])
   }
@@ -56,6 +57,7 @@ pub proof fn unwinding(plan: Plan, before: State, after: State) {
 
 pub spec fn is_handed_over(before: State, after: State, failed: Int, fallback: Fallback) -> Bool {
   after.phase == before.phase
+    and after.counts == before.counts
     and after.statuses.size == before.statuses.size
     and every step in 0..before.statuses.size {
       after.statuses[step]
@@ -141,6 +143,22 @@ pub proof fn falling_back(
   }
 }
 
+// Nothing that's known of a move so far depends on the counts that it leaves.
+pub proof fn recounting(plan: Plan, state: State, outcome: Outcome, before: State, after: State) {
+  require after.phase == before.phase, after.statuses == before.statuses
+  require after.counts.is_within(plan.entries.size)
+  require is_consistent(plan, before), keeps_to_path(plan, state, outcome, before)
+  require has_cause(plan, state, outcome, before)
+
+  claim is_consistent(plan, after) and keeps_to_path(plan, state, outcome, after)
+  claim has_cause(plan, state, outcome, after)
+
+  prove every step in 0..plan.entries.size {
+    may_succeed(plan, after, step) == may_succeed(plan, before, step)
+      and is_on_path(plan, after, step) == is_on_path(plan, before, step)
+  }
+}
+
 pub spec fn dispatched(plan: Plan, state: State, step: Int) -> Status {
   require 0 <= step < state.statuses.size
 
@@ -164,6 +182,7 @@ pub proof fn dispatching(plan: Plan, before: State, after: State) {
   require is_consistent(plan, before)
   require if before.phase == :cancel_pending { before.statuses.has(:running) }
   require after.phase == before.phase, after.statuses.size == before.statuses.size
+  require after.counts == before.counts
   require every step in 0..plan.entries.size {
     after.statuses[step] == dispatched(plan, before, step)
   }

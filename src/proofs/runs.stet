@@ -86,12 +86,7 @@ proof fn explaining_the_phase(run: Trace, row: Row) {
   claim explains_phase(plan, run.rows + [row], next.phase)
 
   prove consistency.has_cause(plan, run.compiled.states[run.state], row.outcome, next)
-  prove consistency.explains_phase(
-    plan,
-    run.compiled.states[run.state].phase,
-    row.outcome,
-    next.phase,
-  )
+  prove consistency.explains_phase(plan, run.compiled.states[run.state], row.outcome, next.phase)
 }
 
 proof fn explaining_the_refusals(run: Trace, row: Row) {
