@@ -1,14 +1,16 @@
 // What's true of every run. Each prefix of a run is a run too, so these hold at every moment.
 part of tracing
 
-// A step succeeds at most once. It's only started again after a failure, if it's marked retry.
+// A step succeeds at most once. It's only started again after a failure, and unless it's marked
+// retry, no more often than its tries allow.
 pub proof fn nothing_is_done_twice(run: Trace, step: Size) {
   require step < run.compiled.plan.entries.size
 
   spec starts = starts_sent(run.compiled, run.rows, step)
   claim successes(run.rows, step) <= 1
   claim starts <= 1 + failures(run.rows, step)
-  claim if not run.compiled.plan.entries[step].step.is_retried { starts <= 1 }
+  spec written = run.compiled.plan.entries[step].step
+  claim if not written.is_retried { starts <= (written.tries else 1) }
 }
 
 // A step gets one undo for its success, and another only when an undo has failed.
@@ -128,7 +130,7 @@ pub proof fn every_ending_has_a_cause(run: Trace) {
   spec ending = run.compiled.states[run.state].ending()
   claim if ending is some(:failed) {
     any step in 0..plan.entries.size {
-      failures(run.rows, step) > 0 and consistency.is_last_resort(plan, step)
+      final_failures(plan, run.rows, step) > 0 and consistency.is_last_resort(plan, step)
     }
   }
 

@@ -1,6 +1,6 @@
 // Follows a list of outcomes through a table. The spec's rules are stated here and in
 // guarantees.stet, for every run, by counting the calls that were sent and the answers that came.
-part guarantees, proofs/runs
+part guarantees, tallies, proofs/runs, proofs/tries
 
 import ./consistency { may_succeed }
 import ./machine { Actions, Outcome, Phase, State }
@@ -31,6 +31,8 @@ pub type Trace {
   claim explains_refusals(@rows, @compiled.states[@state].phase)
   claim explains_path(@compiled.plan, @rows, @compiled.states[@state])
   claim gives_one_turn(@compiled.plan, @rows, @compiled.states[@state])
+  claim @state == (@rows.last()?.transition.next else @compiled.opening.next)
+  claim tallies_add_up(@compiled, @rows, @compiled.states[@state])
 
   // A step that hasn't succeeded is never sent an undo.
   claim every step in 0..@compiled.plan.entries.size {
@@ -46,6 +48,7 @@ pub fn Trace.new(compiled: Table) -> Trace {
   claim result.rows.size == 0 and result.state == compiled.opening.next
 
   proof opening_in_order(compiled)
+  proof opening_the_tallies(compiled)
   Trace { compiled, rows: [], state: compiled.opening.next }
 }
 
@@ -79,7 +82,10 @@ pub fn Trace.follow(edit self, outcome: Outcome) -> Bool {
 
   row = @compiled.rows[@state].first_where(row => row.outcome == outcome) else return false
   proof taking_a_row(@compiled, @state, row)
+  proof undoing_in_reverse(self, row)
   proof going_on_in_order(@compiled, @rows, @state, row)
+  proof tallying(self, row)
+  proof giving_one_turn(self, row)
   proof sparing_the_path(self, row)
   proof explaining_the_phase(self, row)
   proof explaining_the_refusals(self, row)
@@ -133,7 +139,7 @@ pub spec fn explains_phase(plan: Plan, rows: [Row], phase: Phase) -> Bool {
     :forward => cancels(rows) == 0
     :cancel_pending | :canceling => cancels(rows) > 0
     :failing => any step in 0..plan.entries.size {
-      failures(rows, step) > 0 and consistency.is_last_resort(plan, step)
+      final_failures(plan, rows, step) > 0 and consistency.is_last_resort(plan, step)
     }
     :committed => true
   }
@@ -215,10 +221,12 @@ pub spec fn failures(rows: [Row], step: Size) -> Int {
   rows.count(row => row.outcome == :failed(step))
 }
 
+// These are the failures that came on the step's last try, if it can fail for good.
 pub spec fn final_failures(plan: Plan, rows: [Row], step: Size) -> Int {
   require step < plan.entries.size
 
-  if plan.entries[step].step.is_retried { 0 } else { failures(rows, step) }
+  if plan.entries[step].step.is_retried { return 0 }
+  max(failures(rows, step) + 1 - (plan.entries[step].step.tries else 1), 0)
 }
 
 pub spec fn undos_done(rows: [Row], step: Size) -> Int {

@@ -23,6 +23,30 @@ proof fn taking_a_row(compiled: Table, at: Size, row: Row) {
   )
 }
 
+proof fn undoing_in_reverse(run: Trace, row: Row) {
+  require run.compiled.rows[run.state].has(row), row.transition.next < run.compiled.states.size
+
+  spec plan = run.compiled.plan
+  spec rows = run.rows + [row]
+  spec next = run.compiled.states[row.transition.next]
+  claim every step in 0..plan.entries.size {
+    adds_up(run.compiled, rows, step, rules.standing(next, step))
+  }
+
+  claim every step in row.transition.actions.undos {
+    every later in step + 1..plan.entries.size {
+      if plan.written_relation(step, later) == :sequence {
+        starts_sent(run.compiled, rows, later) == failures(rows, later) + undos_done(rows, later)
+      }
+    }
+  }
+
+  prove rules.undoes_in_reverse(plan, row.transition.actions, next)
+  prove every step in 0..plan.entries.size {
+    adds_up(run.compiled, rows, step, rules.standing(next, step))
+  }
+}
+
 proof fn opening_in_order(compiled: Table) {
   spec state = compiled.states[compiled.opening.next]
   claim starts_in_order(compiled, [], state)
@@ -86,6 +110,11 @@ proof fn explaining_the_phase(run: Trace, row: Row) {
   claim explains_phase(plan, run.rows + [row], next.phase)
 
   prove consistency.has_cause(plan, run.compiled.states[run.state], row.outcome, next)
+  if row.outcome is :failed(step)
+      and consistency.fails_for_good(plan, run.compiled.states[run.state], step) {
+    failing_for_good(run, row, step)
+  }
+
   prove consistency.explains_phase(plan, run.compiled.states[run.state], row.outcome, next.phase)
 }
 
@@ -128,7 +157,7 @@ proof fn explaining_the_path(run: Trace, row: Row) {
         failure_is_remembered(plan, run.rows, row, earlier, failed, later)
       } else {
         plans.relation_is_symmetric(plan, earlier, failed)
-        prove final_failures(plan, run.rows + [row], failed) > 0
+        failing_for_good(run, row, failed)
       }
     }
   }
