@@ -1,4 +1,6 @@
 // What's true of every run. Each prefix of a run is a run too, so these hold at every moment.
+// A start or an undo counts here whether it goes to its service or to a person, and so does its
+// answer. Only a tally tells the two apart.
 part of tracing
 
 // A step succeeds at most once. It's only started again after a failure, and unless it's marked
@@ -154,4 +156,46 @@ pub proof fn a_refusal_is_truthful(run: Trace) {
   claim (refusals(run.rows) > 0)
     == (cancels(run.rows) > 0
       and any step in 0..run.compiled.plan.entries.size { run.has_committed(step) })
+}
+
+// A call with `tries N` is sent at most N times, and N more each time that a person hands it back.
+pub proof fn tries_are_limited(run: Trace, call: Call) {
+  require call.step < run.compiled.plan.entries.size
+
+  spec seen = tally(run.compiled, run.rows, call)
+  claim if call.tries(run.compiled.plan) is some(tries) {
+    seen.sent <= tries + tries * seen.handed_back
+  }
+
+  prove tally_adds_up(run.compiled.plan, run.compiled.states[run.state], call, seen)
+}
+
+// A person only gets a retry step or an undo, and only after N more of its tries have failed. As
+// long as they have it, those are all the tries that were ever sent.
+pub proof fn a_person_comes_last(run: Trace, call: Call) {
+  require call.step < run.compiled.plan.entries.size
+
+  spec seen = tally(run.compiled, run.rows, call)
+  claim if seen.handed_over > 0 { call.can_go_to_person(run.compiled.plan) }
+  claim if seen.with_people() > 0 {
+    call.tries(run.compiled.plan) is some(tries)
+      and seen.failed == tries * seen.handed_over
+      and seen.sent == seen.failed
+  }
+
+  prove tally_adds_up(run.compiled.plan, run.compiled.states[run.state], call, seen)
+}
+
+// This is the harm of doing a job twice. A call is never with two people, or with a person and its
+// service at once, and the table waits for it just while one of them has it.
+pub proof fn a_call_is_in_one_place(run: Trace, call: Call) {
+  require call.step < run.compiled.plan.entries.size
+
+  spec seen = tally(run.compiled, run.rows, call)
+  spec with_service = seen.sent - seen.succeeded - seen.failed
+  claim with_service >= 0 and seen.with_people() >= 0 and with_service + seen.with_people() <= 1
+  claim (any row in run.choices() { row.outcome == call.success() })
+    == (with_service + seen.with_people() == 1)
+
+  prove tally_adds_up(run.compiled.plan, run.compiled.states[run.state], call, seen)
 }

@@ -59,6 +59,9 @@ pub spec fn Tally.with_calls(self, calls: Int, is_to_person: Bool) -> Tally {
   }
 }
 
+// How many times the call has been handed over without an answer from the person.
+pub spec fn Tally.with_people(self) -> Int { @handed_over - @done - @handed_back }
+
 pub spec fn Tally.has_no_negatives(self) -> Bool {
   [@sent, @succeeded, @failed, @handed_over, @done, @handed_back].all(times => times >= 0)
 }
