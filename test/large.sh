@@ -60,3 +60,26 @@ expect_equal "$("$PROGRAM" check --max-rows 1682496 big.flow)" accepted
 # Every row here is worked out while the 1,000 branches wait for their turn.
 { choices 24; branches 1000; } > big.flow
 expect_too_large 1000000 check big.flow
+
+# Gives $1 tries to every step and undo.
+with_tries() { sed -E "s/(step|undo) [a-z_0-9]+/& tries $1/g"; }
+
+# A step has a state for each try, and one for being given up. Its undo has one for each try and one
+# with a person, both failing and canceling, but the last step is never undone for a failure.
+steps 1000 | with_tries 99 > tries.flow
+"$PROGRAM" table tries.flow > out
+expect_equal $(wc -l < out) $((2 + 3 * (1000 * (99 + 1) + 1999 * (99 + 1))))
+expect_equal "$(grep -c 'hand over' out)" 1999
+
+# Each call gets all of its 99 tries, and the undo gets 99 more when it's handed back.
+fails() { seq "$1" | sed 's/.*/fail/'; }
+steps 2 | with_tries 99 > tries.flow
+"$PROGRAM" trace tries.flow $(fails 98) ok $(fails 99) $(fails 99) back $(fails 99) done > out
+expect_equal "$(grep -c 'retry s1$' out) $(grep -c 'retry s2$' out)" '98 98'
+expect_equal "$(grep -c 'retry un_s1$' out) $(grep -c 'hand over un_s1$' out)" "$((98 + 99)) 2"
+expect_equal "$(tail -n 1 out)" 'The workflow has ended as failed.'
+
+for workflow in 'choices 24' 'branches 3' 'branches 10000'; do
+  $workflow | with_tries 99 > big.flow
+  expect_too_large 1000000 check big.flow
+done
