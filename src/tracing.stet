@@ -48,7 +48,6 @@ pub fn Trace.new(compiled: Table) -> Trace {
   claim result.rows.size == 0 and result.state == compiled.opening.next
 
   proof opening_in_order(compiled)
-  proof opening_the_tallies(compiled)
   Trace { compiled, rows: [], state: compiled.opening.next }
 }
 

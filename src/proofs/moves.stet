@@ -152,11 +152,6 @@ pub proof fn recounting(plan: Plan, state: State, outcome: Outcome, before: Stat
 
   claim is_consistent(plan, after) and keeps_to_path(plan, state, outcome, after)
   claim has_cause(plan, state, outcome, after)
-
-  prove every step in 0..plan.entries.size {
-    may_succeed(plan, after, step) == may_succeed(plan, before, step)
-      and is_on_path(plan, after, step) == is_on_path(plan, before, step)
-  }
 }
 
 pub spec fn dispatched(plan: Plan, state: State, step: Int) -> Status {

@@ -1,10 +1,6 @@
 // Following one more row keeps each call's tally in step with the state's counts.
 part of tracing
 
-proof fn opening_the_tallies(compiled: Table) {
-  claim tallies_add_up(compiled, [], compiled.states[compiled.opening.next])
-}
-
 proof fn tallying(run: Trace, row: Row) {
   require run.compiled.rows[run.state].has(row), row.transition.next < run.compiled.states.size
 
@@ -31,12 +27,6 @@ proof fn tallying_a_call(run: Trace, row: Row, call: Call) {
 
   state = run.compiled.states[run.state]
   seen = tally(run.compiled, run.rows, call)
-  prove tally_adds_up(plan, state, call, seen)
-  prove tally(run.compiled, run.rows + [row], call)
-    == seen.with_answer(call, row.outcome, rules.is_with_person(plan, state, call.step)).with_calls(
-      call.times_in(row.transition.actions),
-      rules.is_with_person(plan, next, call.step),
-    )
   becoming_wanted(run, row, call)
   tallying_a_move(plan, state, row.outcome, row.transition.actions, next, call, seen)
 }
