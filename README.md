@@ -24,16 +24,32 @@ A file named `-` is standard input. The exit code is 1 if the workflow is malfor
     step pay_garage irreversible
     step send_letter irreversible retry
 
-- Each step has `undo ACTION` or is `irreversible`. It can fail for good, unless it ends in `retry`, which starts it again until it succeeds. An undo that fails is always sent again.
+- Each step has `undo ACTION` or is `irreversible`. It can fail for good, unless it ends in `retry`, which starts it again until it succeeds. An undo that fails is sent again too. `tries` changes how often, as below.
 - `sequence { … }` runs its members in order, and `parallel { … }` runs them at once. `alternatives { … }` tries them in order until one completes, and unwinds each that fails before it tries the next.
 - A workflow is refused if a step that can fail for good may finish after an irreversible one has succeeded. Mark that step `retry`, or move it earlier.
 - A cancel unwinds the workflow, and waits for any steps in flight. After an irreversible step has succeeded, a cancel is refused. While one is in flight, the cancel is pending and nothing starts until that step answers.
 
+## Limiting a call's tries
+
+`tries N` may follow a step's name, an undo action's name, or both. N is from 1 to 99, and includes the first try.
+
+    step order tries 3 undo return tries 2
+    step letter tries 3 irreversible retry
+
+While a call has tries left, a failure gives `retry NAME`. When its last try fails:
+- A step without `retry` has failed for good. So `tries` doesn't save a workflow from being refused.
+- A `retry` step or an undo is handed to a person, by the action `hand over NAME`. It never fails for good.
+
+A call that a person has is still in flight, so whatever waited for it goes on waiting, and other branches carry on. The person answers `NAME:done` if they did it by hand, which is its success. Or they answer `NAME:back`, which is a failure after which it has N fresh tries.
+
+- A step that has been given up, after a cancel or a failure elsewhere, is neither retried nor handed over. If a person already has it, it's waited for, and undone if they did it. An undo is never given up.
+- An irreversible step that a person has keeps a cancel pending, and no step is retried or handed over meanwhile. If the cancel is then refused, a step that was held back keeps its count, and gets `start NAME`, or `hand over NAME` if its tries have run out.
+
 ## Reading the table
 
-A row says that in `state`, when `outcome` comes, you make all the calls in `actions` and go to `next`. An outcome is `NAME:ok` or `NAME:fail` for a step or an undo action, or `cancel`. A run ends as `completed`, `failed` or `canceled`.
+A row says that in `state`, when `outcome` comes, you make all the calls in `actions` and go to `next`. An outcome is `NAME:ok` or `NAME:fail` for a step or an undo action, `NAME:done` or `NAME:back` while a person has it, or `cancel`. A run ends as `completed`, `failed` or `canceled`. The state counts the tries, so an engine keeps only its number.
 
-A trace prints the rows that its outcomes take. There, a bare `ok` or `fail` is for the call in flight whose step is written first.
+A trace prints the rows that its outcomes take. There, a bare `ok` or `fail` is for the first call in flight that no person has, and a bare `done` or `back` is for the first that a person has, in the order that their steps are written. The last line marks a person's calls, as in `The workflow is waiting for return (with a person), book.`
 
     $ tmp/claimflow trace examples/claim.flow ok reserve_car:ok order_parts:fail release_car:ok ok ok ok
     state  phase           outcome               next       actions
@@ -50,6 +66,15 @@ A trace prints the rows that its outcomes take. There, a bare `ok` or `fail` is 
 ## The size of a table
 
 A flat table has to remember what to undo, so it about triples with each branch of a parallel group, and doubles with each two-way choice in a sequence. It may have at most 1,000,000 rows, which is room for 9 parallel steps or 15 choices. Rows are the lines that `table` prints under its heading, including `begin`.
+
+Each failed try leads to a state of its own, and so does being with a person. In a sequence those add up: `tries N` adds about 3N rows on a step, and 6N on an undo, which can be unwound for a failure or a cancel. In a parallel group they multiply, and tries on undos cost the most. With `tries 3` on every call, the table grows about sevenfold with each branch.
+
+| Workflow | Rows without `tries` | With `tries 3` on steps | On steps and undos |
+|-|-|-|-|
+| examples/claim.flow | 467 | 1,155 | 4,815 |
+| 19 steps in a sequence | 226 | 340 | 673 |
+| 6 parallel steps | 12,736 | 53,248 | 864,265 |
+| 7 parallel steps | 44,300 | 231,692 | 6,108,251 |
 
 All three commands build the whole table, so `check` takes as long as `trace`. If it would be over the limit, they print nothing on standard output, and exit with 1, however few rows a trace would take:
 
@@ -70,6 +95,8 @@ Time and memory grow with both the rows and the steps. A refusal costs no more t
 | 100 parallel steps | default | refused | under 0.1 s | 2 MB |
 | 10,000 steps in a sequence | default | 119,998 | 2 s | 420 MB |
 | 20,000 steps in a sequence | default | 239,998 | 10 s | 1.6 GB |
+| 1,000 steps in a sequence, all calls with `tries 99` | default | 899,701 | 3 s | 460 MB |
+| 10,000 such steps | default | refused | 30 s | 3.5 GB |
 | 12 parallel steps | raised | 18 million | 3 s | 2.1 GB |
 | 20 choices | raised | 22 million | 9 s | 3.5 GB |
 
@@ -77,11 +104,11 @@ So a workflow of many thousands of steps, or a limit raised very high, can still
 
 ## What's proved and what's tested
 
-**Proved,** for every workflow that's accepted and every list of outcomes. Most of these are stated in src/guarantees.stet and src/tracing.stet.
+**Proved,** for every workflow that's accepted and every list of outcomes. Most of these are stated in src/guarantees.stet and src/tracing.stet. Except under "Tries", handing a call over counts as starting or sending it, `done` as its success and `back` as a failure.
 
 Unwinding:
 - A step that hasn't succeeded is never sent an undo, and nor is an irreversible one.
-- A step succeeds at most once and is undone at most once. It's only started again after a failure, if it's marked `retry`, and its undo is only sent again after that has failed.
+- A step succeeds at most once and is undone at most once. It's only started again after a failure, and no more often than its tries allow unless it's marked `retry`. Its undo is only sent again after that has failed.
 - A run that ends as `failed` or `canceled` has undone every step that succeeded, and has no call in flight.
 - When a step's undo is sent, each step after it in a sequence has never started, has failed or has been undone.
 
@@ -90,12 +117,17 @@ Going forward:
 - An alternative only starts when each one before it has had a step fail for good, and has been unwound.
 - In a run that ends as `completed`, every member of a sequence or a parallel group on its path has succeeded, and just one member of each group of alternatives. None of those steps was sent an undo, and every other step has never started, has failed or has been undone.
 
+Tries:
+- A call with `tries N` is sent to its service at most N times, and at most N more for each time that a person has handed it back.
+- Only a `retry` step or an undo that has `tries` is handed over, and only after N more tries have failed. It isn't sent while a person has it, and is never with two people at once.
+- Where these rules say that a step has failed for good, all of its tries have failed.
+
 Irreversible steps:
 - A workflow is refused exactly when a step without `retry` comes after an irreversible one in a sequence, or is in parallel with one. Alternatives that can never be tried don't count.
 - Once an irreversible step has succeeded, no undo is sent or in flight, only `retry` steps are in flight, and the only ending is `completed`.
 
 Cancels:
-- From a cancel on, no step is started or retried unless an irreversible step has succeeded. So a cancel is only too late if that step had been started before it came.
+- From a cancel on, no step is started, retried or handed over unless an irreversible step has succeeded. So a cancel is only too late if that step had been started before it came.
 - A run has a row with `refuse cancel` exactly when a cancel has come and an irreversible step has succeeded.
 
 Endings:
@@ -114,9 +146,11 @@ Size (stated in src/transitions.stet and src/main.stet):
 - Reading the workflow and the limit on nesting, the warnings, which steps a refusal names, the printed text, and how `trace` reads its outcomes.
 - That all three commands use the limit that they're given, so that `check` accepts just what `table` prints, and that each row is printed as one line.
 - That the limit doesn't change a table's state numbers, and that a refusal is quick.
-- That a call is made as early as it can be, so that parallel branches really do overlap.
+- That a row says `hand over`, `done` and `back` for just the calls that the proofs count as a person's.
+- That a step isn't retried or handed over once a failure elsewhere has given it up, and that states which differ only in forgotten counts are one state.
+- That a call is made as early as it can be, so that parallel branches really do overlap, and a retry or a hand over comes in the row of its failure.
 - How soon a cancel that isn't refused begins to unwind, and whether a run with both a cancel and a failure ends as `failed` or `canceled`.
 - That a failure gives up no more than it has to, so that an alternative isn't abandoned while one inside it could still take over.
 - That each refused workflow really has a run in which a step can fail for good after an irreversible one.
 
-The tests compare each printed row's phase, outcome and actions, and whether the workflow is refused, with an independent interpreter along every path, for all workflows of three steps and random ones of up to six. Each of those tables is also built with a limit of just its printed rows, and refused with one fewer. Random workflows of up to 40 steps are compared along random paths.
+The tests compare each printed row's phase, outcome and actions, and whether the workflow is refused, with an independent interpreter along every path, for all workflows of three steps and random ones of up to six. With tries, that's all workflows of two steps with up to 2 tries, and random ones of up to four with up to 3. Each of those tables is also built with a limit of just its printed rows, and refused with one fewer. Random workflows of up to 40 steps, with and without tries, are compared along random paths.
