@@ -133,7 +133,7 @@ pub spec fn revives_nothing(plan: Plan, before: State, after: State) -> Bool {
 pub spec fn is_on_last_try(plan: Plan, state: State, step: Int) -> Bool {
   require 0 <= step < plan.entries.size
 
-  not plan.entries[step].step.is_retried
+  plan.entries[step].step.policy != :retry
     and state.counts.get(step) + 1 >= (plan.entries[step].step.tries else 1)
 }
 
@@ -223,7 +223,7 @@ pub spec fn is_last_resort(plan: Plan, step: Size) -> Bool {
   opaque
 
   step < plan.entries.size
-    and not plan.entries[step].step.is_retried
+    and plan.entries[step].step.policy != :retry
     and every later in step + 1..plan.entries.size {
       plan.written_relation(step, later) != :alternatives
     }
@@ -234,7 +234,7 @@ pub spec fn takes_over(plan: Plan, failed: Size, step: Int) -> Bool {
   opaque
 
   failed < step < plan.entries.size
-    and not plan.entries[failed].step.is_retried
+    and plan.entries[failed].step.policy != :retry
     and plan.written_relation(failed, step) == :alternatives
     and every between in failed + 1..step {
       plan.written_relation(failed, between) != :alternatives

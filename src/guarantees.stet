@@ -12,7 +12,7 @@ pub proof fn nothing_is_done_twice(run: Trace, step: Size) {
   claim successes(run.rows, step) <= 1
   claim starts <= 1 + failures(run.rows, step)
   spec written = run.compiled.plan.entries[step].step
-  claim if not written.is_retried { starts <= (written.tries else 1) }
+  claim if written.policy != :retry { starts <= (written.tries else 1) }
 }
 
 // A step gets one undo for its success, and another only when an undo has failed.
@@ -54,11 +54,11 @@ pub proof fn nothing_is_unwound_too_late(run: Trace, irreversible: Size) {
 pub proof fn nothing_fails_too_late(run: Trace, irreversible: Size, step: Size) {
   require run.has_committed(irreversible), step < run.compiled.plan.entries.size
 
-  claim if run.awaits(step) { run.compiled.plan.entries[step].step.is_retried }
+  claim if run.awaits(step) { run.compiled.plan.entries[step].step.policy == :retry }
 
   state = run.compiled.states[run.state]
   prove state.phase == :committed
-  if state.statuses[step] == :running and not run.compiled.plan.entries[step].step.is_retried {
+  if state.statuses[step] == :running and run.compiled.plan.entries[step].step.policy != :retry {
     consistency.failure_comes_first(run.compiled.plan, state, step)
   }
 }

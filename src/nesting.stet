@@ -28,7 +28,7 @@ pub spec fn shape_of_first(kind: Kind, members: [Node], count: Int) -> Shape {
 // An alternative is only there if those before it can fail, so it's the last one that decides.
 pub spec fn can_fail(shape: Shape) -> Bool {
   match shape {
-    :step(step) => not step.is_retried
+    :step(step) => step.policy != :retry
     :pair(:alternatives, _, later) => can_fail(later)
     :pair(_, earlier, later) => can_fail(earlier) or can_fail(later)
   }
@@ -81,7 +81,7 @@ pub spec fn handover(shape: Shape, start: Int, failed: Int) -> Handover? {
   middle = start + size(earlier)
   if failed >= middle { return handover(later, middle, failed) }
   if handover(earlier, start, failed) is some(nearer) { return nearer }
-  if kind != :alternatives or step_at(earlier, start, failed).is_retried { return none }
+  if kind != :alternatives or step_at(earlier, start, failed).policy == :retry { return none }
   Handover { start, end: middle, next: later }
 }
 

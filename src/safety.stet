@@ -18,7 +18,7 @@ pub spec fn has_hazard(plan: Plan) -> Bool {
 
 pub spec fn is_hazard(plan: Plan, late: Int, early: Int) -> Bool {
   relation = plan.written_relation(early, late)
-  not plan.entries[late].step.is_retried
+  plan.entries[late].step.policy != :retry
     and plan.entries[early].step.undo is none
     and ((relation == :sequence and early < late) or (relation == :parallel and early != late))
 }

@@ -124,7 +124,7 @@ pub spec fn Call.tries(self, plan: Plan) -> Int? {
 pub spec fn Call.can_go_to_person(self, plan: Plan) -> Bool {
   require @step < plan.entries.size
 
-  @tries(plan) is not none and (@is_undo or plan.entries[@step].step.is_retried)
+  @tries(plan) is not none and (@is_undo or plan.entries[@step].step.policy == :retry)
 }
 
 pub spec fn Call.times_in(self, actions: Actions) -> Int {

@@ -224,7 +224,7 @@ pub spec fn failures(rows: [Row], step: Size) -> Int {
 pub spec fn final_failures(plan: Plan, rows: [Row], step: Size) -> Int {
   require step < plan.entries.size
 
-  if plan.entries[step].step.is_retried { return 0 }
+  if plan.entries[step].step.policy == :retry { return 0 }
   max(failures(rows, step) + 1 - (plan.entries[step].step.tries else 1), 0)
 }
 

@@ -9,18 +9,23 @@ pub type Members = List<Node> where it.size > 0
 // How many times a call may be sent, including the first.
 pub type Tries = Int where 1 <= it <= 99
 
+// What becomes of a step that keeps failing.
+pub type Policy =
+  | plain  // It fails for good when its last try does.
+  | retry  // It never fails for good.
+
 pub data Step {
   name: Text,
   tries: Tries? = none,  // Without this, a retried step has endless tries, and any other has one.
   undo: Text?,  // An irreversible step has none.
   undo_tries: Tries? = none,  // Without this, the undo has endless tries.
-  is_retried: Bool,  // It never fails for good.
+  policy: Policy,
   line: Int,
 }
 
 pub fn Step.is_irreversible(self) -> Bool { @undo is none }
 
-pub fn Step.can_fail_for_good(self) -> Bool { not @is_retried }
+pub fn Step.can_fail_for_good(self) -> Bool { @policy != :retry }
 
 // Returns the workflow's top level, which runs as a sequence.
 pub fn parse(text: Str) -> Members {
@@ -88,7 +93,11 @@ fn Parser.step(edit self, line: Int) -> Step {
   }
 
   undo_tries: Tries? = if undo is none { none } else { @tries() }
-  Step { name, tries, undo, undo_tries, is_retried: @input.eat_keyword("retry", name_bytes), line }
+  Step { name, tries, undo, undo_tries, policy: @policy(), line }
+}
+
+fn Parser.policy(edit self) -> Policy {
+  if @input.eat_keyword("retry", name_bytes) { :retry } else { :plain }
 }
 
 // This only comes after a name, where no other name can, so "tries" needn't be a keyword.

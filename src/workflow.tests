@@ -7,13 +7,13 @@ test "steps and groups are read in order" {
       parallel \{ step pay.v2 irreversible retry }
     }
     """
-  open = Step { name: "open", undo: "close", is_retried: false, line: 1 }
-  pay = Step { name: "pay.v2", undo: none, is_retried: true, line: 3 }
+  open = Step { name: "open", undo: "close", policy: :plain, line: 1 }
+  pay = Step { name: "pay.v2", undo: none, policy: :retry, line: 3 }
   expect parse(text) == [:step(open), :group(:alternatives, [:group(:parallel, [:step(pay)])])]
 }
 
 test "tries may follow a step's name or its undo's, and can be a name too" {
-  step = Step { name: "a", undo: "b", is_retried: false, line: 1 }
+  step = Step { name: "a", undo: "b", policy: :plain, line: 1 }
   expect parse("step a tries 1 undo b tries 99")
     == [:step(Step { ..step, tries: 1, undo_tries: 99 })]
   expect parse("step tries undo b") == [:step(Step { ..step, name: "tries" })]
@@ -54,13 +54,14 @@ fn Author.group(edit self, depth: Int) -> Node {
 fn Author.step(edit self) -> Step {
   @steps += 1
   undo: Text? = if @rng.below(2) == 0 { "retry-{@steps}" } else { none }
-  var step = Step { name: "step.{@steps}", undo, is_retried: @rng.below(2) == 0, line: @line }
+  policy = Policy.all[@rng.below(Policy.all.size)]
+  var step = Step { name: "step.{@steps}", undo, policy, line: @line }
   @write("step")
   @write(step.name)
   step.tries = @tries()
   @write(if undo is some(action) { "undo {action}" } else { "irreversible" })
   if undo is not none { step.undo_tries = @tries() }
-  if step.is_retried { @write("retry") }
+  if policy != :plain { @write(policy.name) }
   step
 }
 

@@ -99,7 +99,7 @@ pub proof fn fallback_is_next_alternative(plan: Plan, failed: Int, fallback: Fal
 
 pub proof fn no_fallback_means_no_alternative(plan: Plan, failed: Int) {
   require 0 <= failed < plan.entries.size
-  require plan.entries[failed].fallback is none, not plan.entries[failed].step.is_retried
+  require plan.entries[failed].fallback is none, plan.entries[failed].step.policy != :retry
 
   claim every later in failed + 1..plan.entries.size {
     plan.written_relation(failed, later) != :alternatives

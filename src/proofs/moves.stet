@@ -17,7 +17,7 @@ pub proof fn beginning(plan: Plan, state: State) {
 // This is what refusing a workflow is for.
 pub proof fn failure_comes_first(plan: Plan, state: State, fallible: Int) {
   require not has_hazard(plan), is_consistent(plan, state), 0 <= fallible < plan.entries.size
-  require state.statuses[fallible] == :running, not plan.entries[fallible].step.is_retried
+  require state.statuses[fallible] == :running, plan.entries[fallible].step.policy != :retry
 
   claim state.phase is :forward | :cancel_pending
   claim every step in 0..plan.entries.size {
@@ -94,7 +94,7 @@ pub proof fn falling_back(
   fallback: Fallback,
 ) {
   require not has_hazard(plan), is_consistent(plan, before), 0 <= failed < plan.entries.size
-  require before.statuses[failed] == :running, not plan.entries[failed].step.is_retried
+  require before.statuses[failed] == :running, plan.entries[failed].step.policy != :retry
   require plan.entries[failed].fallback == fallback, is_handed_over(before, after, failed, fallback)
 
   claim is_consistent(plan, after) and revives_nothing(plan, before, after)

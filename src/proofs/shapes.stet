@@ -4,7 +4,7 @@ part of nesting
 // A shape can fail exactly when one of its steps can, with no alternative to hand over to.
 pub proof fn fails_by_a_step(shape: Shape, start: Int) {
   claim can_fail(shape) == any index in start..start + size(shape) {
-    not step_at(shape, start, index).is_retried and handover(shape, start, index) is none
+    step_at(shape, start, index).policy != :retry and handover(shape, start, index) is none
   }
 
   if shape is :pair(_, earlier, later) {
@@ -101,7 +101,7 @@ pub proof fn handover_is_between_neighbors(shape: Shape, start: Int, failed: Int
 
 pub proof fn no_handover_means_no_alternative(shape: Shape, start: Int, failed: Int) {
   require start <= failed < start + size(shape)
-  require handover(shape, start, failed) is none, not step_at(shape, start, failed).is_retried
+  require handover(shape, start, failed) is none, step_at(shape, start, failed).policy != :retry
 
   claim every later in failed + 1..start + size(shape) {
     relation(shape, start, failed, later) != :alternatives
