@@ -1,9 +1,9 @@
 import ./plans { Plan }
 import ./workflow
 
-// Expands a short form, such as "a par( b! c* )". A step marked ! is irreversible, and one marked *
-// is retried. The undo of a is un_a. Before those marks, as in a@3~2*, @ gives the step's tries and
-// ~ gives its undo's.
+// Expands a short form, such as "a par( b! c* )". A step marked ! is irreversible, one marked * is
+// retried, and one marked ^ escalates. The undo of a is un_a. Before those marks, as in a@3~2*,
+// @ gives the step's tries and ~ gives its undo's.
 pub fn source(short: Str) -> Text {
   lines: List<Text> = short.words().map(word => match word {
     "seq(" => "sequence \{"
@@ -17,10 +17,11 @@ pub fn source(short: Str) -> Text {
 }
 
 fn step_source(word: Str) -> Text {
-  (call, undo_tries) = word.trim_suffix("*").trim_suffix("!").cut('~')
+  (call, undo_tries) = word.trim_suffix("*").trim_suffix("^").trim_suffix("!").cut('~')
   (name, tries) = call.cut('@')
   step = "step {with_tries(name, tries)}"
   undo: Text = if word.has('!') { "irreversible" } else { "undo un_{with_tries(name, undo_tries)}" }
+  if word.has('^') { return "{step} {undo} escalate" }
   if word.has('*') { "{step} {undo} retry" } else { "{step} {undo}" }
 }
 

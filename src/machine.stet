@@ -220,7 +220,7 @@ fn State.record_failure(edit self, plan: Plan, step: Size) {
   entry = plan.entries[step]
   if @statuses[step] == :draining {
     @statuses[step] = :idle
-  } else if entry.step.policy == :retry or @counts.get(step) + 1 < (entry.step.tries else 1) {
+  } else if entry.step.policy != :plain or @counts.get(step) + 1 < (entry.step.tries else 1) {
     @statuses[step] = :due
   } else if entry.fallback is some(fallback) {
     proof consistency.fallback_is_untouched(plan, self, step, fallback)

@@ -144,3 +144,13 @@ test "an undo is never given up" {
   expect play("alt( seq( a~2 b ) c )", "a+ b- a- cancel a- a+")
     == "a | b | un_a | un_a | . | un_a? | canceled"
 }
+
+test "an escalate step is retried and handed over, and its failures start no alternative" {
+  expect play("alt( a@2^ b )", "a- a- a- a- a- a+") == "a | a | a? | a | a | a? | completed"
+  expect play("alt( a^ b )", "a- a- a- a+") == "a | a? | a | a? | completed"
+}
+
+test "an escalate step isn't handed over once it's given up, or while a cancel is pending" {
+  expect play("par( a b^ )", "a- b-") == "a b | . | failed"
+  expect play("a p!^", "a+ cancel p- a+") == "a | p | . | un_a | canceled"
+}

@@ -449,3 +449,11 @@ test "a hand over is listed where its retry would have been" with scenarios {
       .contains("  refuse cancel, start a, hand over b, start c\n")
   })
 }
+
+test "a step with both retry and escalate is reported with its line and column" with scenarios {
+  with_tool(() => {
+    flow = "step open undo close\nstep book tries 2 undo unbook retry escalate\n"
+    expect run_command("check -", input: flow)
+      == rejected("-:2:37: a step can't have both retry and escalate")
+  })
+}

@@ -33,6 +33,7 @@ fn unreachable_in(short: Str) -> Text {
 }
 
 test unreachable_in {
+  "alt( a^ b )"                => ""
   "alt( a b* )"                => ""
   "alt( a b* par( c d ) e ) f" => "c d e"
   "alt( alt( a b* ) c )"       => "c"

@@ -30,4 +30,10 @@ test verdict {
   "alt( seq( p! a ) b* )"           => "a after p"
   "p! alt( a b* )"                  => "a after p"
   "alt( a* p! ) b"                  => "accepted"
+  "a^ p!^ b*"                       => "accepted"
+  "alt( p!^ q!^ )"                  => "accepted"
+  "p! a@3^"                         => "a after p"
+  "p! alt( a^ b* )"                 => "a after p"
+  "par( p!^ q!* )"                  => "p after q"
+  "alt( a^ p! ) b"                  => "b after p"
 }

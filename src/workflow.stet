@@ -11,17 +11,18 @@ pub type Tries = Int where 1 <= it <= 99
 
 // What becomes of a step that keeps failing.
 pub type Policy =
-  | plain  // It fails for good when its last try does.
-  | retry  // It never fails for good.
+  | plain     // It fails for good when its last try does.
+  | retry     // It never fails for good.
+  | escalate  // It goes to a person after its last try, and only fails for good if they drop it.
 
 pub data Step {
   name: Text,
-  tries: Tries? = none,  // Without this, a retried step has endless tries, and any other has one.
+  tries: Tries? = none,  // Without this, a retry step has endless tries, and a plain one has one.
   undo: Text?,  // An irreversible step has none.
   undo_tries: Tries? = none,  // Without this, the undo has endless tries.
   policy: Policy,
   line: Int,
-}
+} where policy != :escalate or tries is not none
 
 pub fn Step.is_irreversible(self) -> Bool { @undo is none }
 
@@ -84,7 +85,7 @@ fn Parser.node(edit self) -> Node {
 fn Parser.step(edit self, line: Int) -> Step {
   name = @new_name()
   after_name = @input.offset()
-  tries = @tries()
+  var tries = @tries()
   undo_offset = if tries is none { after_name } else { @input.offset() }
   undo: Text? = match @word().1 {
     "undo" => @new_name()
@@ -93,11 +94,30 @@ fn Parser.step(edit self, line: Int) -> Step {
   }
 
   undo_tries: Tries? = if undo is none { none } else { @tries() }
-  Step { name, tries, undo, undo_tries, policy: @policy(), line }
+  policy = @policy()
+  if policy == :escalate and tries is none { tries = 1 }
+  Step { name, tries, undo, undo_tries, policy, line }
 }
 
+// No name can come here, so "escalate" needn't be a keyword.
 fn Parser.policy(edit self) -> Policy {
-  if @input.eat_keyword("retry", name_bytes) { :retry } else { :plain }
+  if @input.eat_keyword("retry", name_bytes) {
+    @refuse_second_policy("escalate")
+    :retry
+  } else if @input.eat_keyword("escalate", name_bytes) {
+    @refuse_second_policy("retry")
+    :escalate
+  } else {
+    :plain
+  }
+}
+
+fn Parser.refuse_second_policy(edit self, word: Str) {
+  _ = @input.skip_to_token()
+  start = @input.offset()
+  if @input.eat_keyword(word, name_bytes) {
+    fail @input.error_at(start, "a step can't have both retry and escalate")
+  }
 }
 
 // This only comes after a name, where no other name can, so "tries" needn't be a keyword.

@@ -23,6 +23,24 @@ test "tries may follow a step's name or its undo's, and can be a name too" {
     == [:step(Step { ..step, undo: "tries", undo_tries: 2 })]
 }
 
+test "a step may end in escalate, and then has one try unless it's given more" {
+  step = Step { name: "a", tries: 1, undo: "b", policy: :escalate, line: 1 }
+  expect parse("step a undo b escalate") == [:step(step)]
+  expect parse("step a irreversible escalate") == [:step(Step { ..step, undo: none })]
+  expect parse("step a tries 3 undo b tries 2 escalate")
+    == [:step(Step { ..step, tries: 3, undo_tries: 2 })]
+}
+
+test "escalate and drop can be names" {
+  name = each("escalate", "drop")
+  step = Step { name: "a", undo: "b", policy: :plain, line: 1 }
+  expect parse("step {name} undo b") == [:step(Step { ..step, name })]
+  expect parse("step a undo {name}") == [:step(Step { ..step, undo: name })]
+  expect parse("step a undo {name} retry") == [:step(Step { ..step, undo: name, policy: :retry })]
+  expect parse("step a undo {name} escalate")
+    == [:step(Step { ..step, tries: 1, undo: name, policy: :escalate })]
+}
+
 // Writes a random workflow, with random spacing and comments between its words.
 type Author { rng: random.Rng, text: Text = "", line: Int = 1, steps: Int = 0 }
 
@@ -55,14 +73,19 @@ fn Author.step(edit self) -> Step {
   @steps += 1
   undo: Text? = if @rng.below(2) == 0 { "retry-{@steps}" } else { none }
   policy = Policy.all[@rng.below(Policy.all.size)]
-  var step = Step { name: "step.{@steps}", undo, policy, line: @line }
+  name = "step.{@steps}"
+  line = @line
   @write("step")
-  @write(step.name)
-  step.tries = @tries()
+  @write(name)
+  tries = @tries()
   @write(if undo is some(action) { "undo {action}" } else { "irreversible" })
-  if undo is not none { step.undo_tries = @tries() }
+  undo_tries: Tries? = if undo is none { none } else { @tries() }
   if policy != :plain { @write(policy.name) }
-  step
+  if policy == :escalate {
+    return Step { name, tries: tries else 1, undo, undo_tries, policy, line }
+  }
+
+  Step { name, tries, undo, undo_tries, policy, line }
 }
 
 fn Author.tries(edit self) -> Tries? {
@@ -121,6 +144,13 @@ test mistake_in {
   "step a tries undo b"                      => "1:14 expected a number of tries from 1 to 99"
   "step a irreversible tries 2"              => "1:21 expected step, sequence, parallel or alternatives"
   "step a undo b retry tries 2"              => "1:21 expected step, sequence, parallel or alternatives"
+  "step a undo b retry escalate"             => "1:21 a step can't have both retry and escalate"
+  "step a irreversible escalate\n  retry"    => "2:3 a step can't have both retry and escalate"
+  "step a undo b retry retry"                => "1:21 expected step, sequence, parallel or alternatives"
+  "step a undo b escalate escalate"          => "1:24 expected step, sequence, parallel or alternatives"
+  "step a undo b escalate tries 2"           => "1:24 expected step, sequence, parallel or alternatives"
+  "step a undo b escalated"                  => "1:15 expected step, sequence, parallel or alternatives"
+  "step a escalate"                          => "1:7 a needs \"undo ACTION\" or \"irreversible\""
   "parallel \{ }"                            => "1:1 a group needs at least one step"
   "parallel \{ step a undo b\n"              => "1:1 this group is never closed"
   "step a undo b\rstep c irreversible"       => "1:14 a line has to end with LF or CR LF"
