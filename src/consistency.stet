@@ -142,7 +142,8 @@ pub spec fn ends_turn(plan: Plan, state: State, outcome: Outcome, next: State) -
   require next.statuses.size == plan.entries.size
 
   match outcome {
-    :succeeded(step) => step < plan.entries.size and not may_succeed(plan, next, step)
+    :succeeded(step) | :dropped(step) =>
+      step < plan.entries.size and not may_succeed(plan, next, step)
     :failed(step) => step < plan.entries.size
       and (not may_succeed(plan, next, step)
         or (state.statuses.get(step) == :running and not is_on_last_try(plan, state, step)))

@@ -30,7 +30,13 @@ pub type Status =
   | undoing
 
 // If a person has the call, a success means that they did it, and a failure that they hand it back.
-pub type Outcome = succeeded(Size) | failed(Size) | undone(Size) | undo_failed(Size) | cancel
+pub type Outcome =
+  | succeeded(Size)
+  | failed(Size)
+  | dropped(Size)  // A person says that the step didn't happen, and won't.
+  | undone(Size)
+  | undo_failed(Size)
+  | cancel
 
 // The calls to make, all at once. One that has no tries left goes to a person, and not its service.
 pub data Actions { starts: List<Size>, undos: List<Size>, refuses_cancel: Bool = false }
@@ -53,7 +59,7 @@ pub fn begin(plan: Plan) -> Move {
 }
 
 pub fn advance(plan: Plan, state: State, outcome: Outcome) -> Move {
-  proved require not has_hazard(plan), is_consistent(plan, state), can_happen(state, outcome)
+  proved require not has_hazard(plan), is_consistent(plan, state), can_happen(plan, state, outcome)
   claim rules.is_sound_move(plan, state, outcome, result.actions, result.next)
   claim is_consistent(plan, result.next) and not rules.is_stuck(result.next)
   claim keeps_to_path(plan, state, outcome, result.next)
@@ -74,19 +80,21 @@ pub fn advance(plan: Plan, state: State, outcome: Outcome) -> Move {
   move
 }
 
-pub fn State.possible_outcomes(self) -> List<Outcome> {
-  claim every outcome: Outcome { result.has(outcome) == can_happen(self, outcome) }
-  claim result.size == @outcome_count()
+pub fn State.possible_outcomes(self, plan: Plan) -> List<Outcome> {
+  claim every outcome: Outcome { result.has(outcome) == can_happen(plan, self, outcome) }
+  claim result.size == @outcome_count(plan)
 
   var outcomes = List<Outcome>()
   for step, status in @statuses {
-    invariant every outcome in outcomes { can_happen(self, outcome) }
+    invariant every outcome in outcomes { can_happen(plan, self, outcome) }
     invariant outcomes.is_empty()
       == every done in 0..step { standing(self, done) is :clear | :completed }
-    invariant outcomes.size == 2 * @statuses[..step].count(is_in_flight)
 
     match status {
-      :running | :draining => outcomes.append([:succeeded(step), :failed(step)])
+      :running | :draining => {
+        outcomes.append([:succeeded(step), :failed(step)])
+        if @can_drop(plan, step) { outcomes.push(:dropped(step)) }
+      }
       :undoing => outcomes.append([:undone(step), :undo_failed(step)])
       :idle | :due | :completed | :owed => {}
     }
@@ -96,10 +104,23 @@ pub fn State.possible_outcomes(self) -> List<Outcome> {
   outcomes
 }
 
-// Each call in flight can succeed or fail, and while there is one, a cancel can come.
-pub fn State.outcome_count(self) -> Size {
-  calls = @statuses.count(is_in_flight)
-  if calls == 0 { 0 } else { 2 * calls + 1 }
+// Each call in flight can succeed or fail, and some can be dropped. While there is one, a cancel
+// can come.
+pub fn State.outcome_count(self, plan: Plan) -> Size {
+  var answers = 0
+  for step, status in @statuses {
+    if is_in_flight(status) {
+      answers += if @can_drop(plan, step) { 3 } else { 2 }
+    }
+  }
+
+  if answers == 0 { 0 } else { answers + 1 }
+}
+
+fn State.can_drop(self, plan: Plan, step: Size) -> Bool {
+  @statuses[step] is :running | :draining
+    and plan.entries[step].step.policy == :escalate
+    and @is_with_person(plan, step)
 }
 
 // A person has a call that's in flight although all of its tries have failed.
@@ -123,7 +144,7 @@ pub fn State.ending(self) -> Ending? {
 }
 
 fn State.record(edit self, plan: Plan, outcome: Outcome) {
-  proved require not has_hazard(plan), is_consistent(plan, self), can_happen(self, outcome)
+  proved require not has_hazard(plan), is_consistent(plan, self), can_happen(plan, self, outcome)
   claim is_consistent(plan, self) and keeps_to_path(plan, old self, outcome, self)
   claim has_cause(plan, old self, outcome, self)
   claim if old @phase is :committed | :failing | :canceling { @phase == old @phase }
@@ -136,7 +157,7 @@ fn State.record(edit self, plan: Plan, outcome: Outcome) {
 
   match outcome {
     :succeeded(step) => @succeed(plan, step)
-    :failed(step) => @record_failure(plan, step)
+    :failed(step) | :dropped(step) => @record_failure(plan, step, outcome)
     :undone(step) => @statuses[step] = :idle
     :undo_failed(step) => @statuses[step] = :owed
     :cancel => if @phase == :forward { @phase = :cancel_pending }
@@ -165,7 +186,7 @@ fn State.count_answer(edit self, plan: Plan, outcome: Outcome) {
   }
 
   match outcome {
-    :succeeded(step) | :undone(step) => @counts.set(step, 0)
+    :succeeded(step) | :dropped(step) | :undone(step) => @counts.set(step, 0)
     :failed(step) => @count_failure(step, plan.entries[step].step.tries)
     :undo_failed(step) => @count_failure(step, plan.entries[step].step.undo_tries)
     :cancel => {}
@@ -206,13 +227,14 @@ fn State.succeed(edit self, plan: Plan, step: Size) {
   if plan.entries[step].step.is_irreversible() { @phase = :committed }
 }
 
-fn State.record_failure(edit self, plan: Plan, step: Size) {
-  proved require not has_hazard(plan), is_consistent(plan, self), standing(self, step) == :running
-  claim is_consistent(plan, self) and keeps_to_path(plan, old self, :failed(step), self)
-  claim has_cause(plan, old self, :failed(step), self)
+fn State.record_failure(edit self, plan: Plan, step: Size, outcome: Outcome) {
+  proved require not has_hazard(plan), is_consistent(plan, self), can_happen(plan, self, outcome)
+  proved require outcome == :failed(step) or outcome == :dropped(step)
+  claim is_consistent(plan, self) and keeps_to_path(plan, old self, outcome, self)
+  claim has_cause(plan, old self, outcome, self)
   claim if old @phase is :committed | :failing | :canceling { @phase == old @phase }
   claim every other in 0..@statuses.size {
-    standing(self, other) == rules.standing_after(old self, :failed(step), other)
+    standing(self, other) == rules.standing_after(old self, outcome, other)
   }
 
   claim never panics
@@ -220,7 +242,7 @@ fn State.record_failure(edit self, plan: Plan, step: Size) {
   entry = plan.entries[step]
   if @statuses[step] == :draining {
     @statuses[step] = :idle
-  } else if entry.step.policy != :plain or @counts.get(step) + 1 < (entry.step.tries else 1) {
+  } else if outcome is :failed(_) and @survives_failure(plan, step) {
     @statuses[step] = :due
   } else if entry.fallback is some(fallback) {
     proof consistency.fallback_is_untouched(plan, self, step, fallback)
@@ -234,6 +256,12 @@ fn State.record_failure(edit self, plan: Plan, step: Size) {
     @statuses[step] = :idle
     @unwind()
   }
+}
+
+// The step has another try, or a person to go to.
+fn State.survives_failure(self, plan: Plan, step: Size) -> Bool {
+  written = plan.entries[step].step
+  written.policy != :plain or @counts.get(step) + 1 < (written.tries else 1)
 }
 
 fn State.is_running_irreversible(self, plan: Plan) -> Bool {

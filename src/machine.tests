@@ -1,15 +1,15 @@
 import ./helpers { plan_of }
 
-// Plays outcomes such as "a+ b- cancel", where + is a success of the step's call and - is a
-// failure. Returns what's done at the start and after each outcome. A dot means nothing, and
-// a question mark is a call that goes to a person.
+// Plays outcomes such as "a+ b- cancel", where + is a success of the step's call, - is a failure
+// and / is a drop. Returns what's done at the start and after each outcome. A dot means nothing,
+// and a question mark is a call that goes to a person.
 fn play(short: Str, outcomes: Str) -> Text {
   plan = plan_of(short)
   var move = begin(plan)
   var turns: List<Text> = [shown(plan, move)]
   for word in outcomes.words() {
     outcome = outcome_of(plan, move.next, word)
-    expect move.next.possible_outcomes().has(outcome)
+    expect move.next.possible_outcomes(plan).has(outcome)
     move = advance(plan, move.next, outcome)
     turns.push(shown(plan, move))
   }
@@ -21,6 +21,7 @@ fn outcome_of(plan: Plan, state: State, word: Str) -> Outcome {
   if word == "cancel" { return :cancel }
   name = word[..word.size - 1]
   step = plan.entries.find_where(entry => entry.step.name == name) else panic("no such step")
+  if word.ends_with("/") { return :dropped(step) }
   match (state.statuses[step] == :undoing, word.ends_with("+")) {
     (false, true) => :succeeded(step)
     (false, false) => :failed(step)
@@ -153,4 +154,23 @@ test "an escalate step is retried and handed over, and its failures start no alt
 test "an escalate step isn't handed over once it's given up, or while a cancel is pending" {
   expect play("par( a b^ )", "a- b-") == "a b | . | failed"
   expect play("a p!^", "a+ cancel p- a+") == "a | p | . | un_a | canceled"
+}
+
+test "a dropped step has failed for good, and isn't undone" {
+  expect play("a b^", "a+ b- b/ a+") == "a | b | b? | un_a | failed"
+  expect play("alt( seq( a b^ ) c )", "a+ b- b/ a+ c+") == "a | b | b? | un_a | c | completed"
+  expect play("alt( p!^ q!^ )", "p- p/ q- q/") == "p | p? | q | q? | failed"
+}
+
+test "a drop gives up the branches beside it, and waits for them" {
+  expect play("alt( par( a^ b^ ) c )", "a- a/ b-") == "a b | a? | . | c"
+  expect play("alt( par( a^ b^ ) c )", "a- b- a/ b+ b+") == "a b | a? | b? | . | un_b | c"
+}
+
+test "dropping a step that's given up, or keeps a cancel pending, starts no alternative to it" {
+  expect play("par( a alt( b^ c ) )", "b- a- b/") == "a b | b? | . | failed"
+  expect play("alt( par( a alt( b^ c ) ) d )", "b- a- b/") == "a b | b? | . | d"
+  expect play("alt( a^ b )", "a- cancel a/") == "a | a? | . | canceled"
+  expect play("alt( p!^ q! )", "p- cancel p/") == "p | p? | . | canceled"
+  expect play("p!^", "p- cancel p/") == "p | p? | . | canceled"
 }

@@ -17,7 +17,8 @@ data Options {
 type Command =
   | check(file: cli.FileOrDash)  // say whether the workflow is accepted
   | table(file: cli.FileOrDash)  // print the transition table
-  // follow outcomes: cancel, or ok, fail, done or back, each with or without NAME: before it
+  // follow outcomes: cancel, or ok, fail, done, back or drop, each with or without NAME: before it
+  // (drop is only for an escalate step that a person has)
   | trace(file: cli.FileOrDash, outcomes: List<Text>)
 
 Options is cli.Cli { max_rows as "--max-rows N", command as "COMMAND" }

@@ -61,7 +61,8 @@ proof fn has_a_success(compiled: Table, at: Size) {
 
   state = compiled.states[at]
   if state.statuses.find_where(status => status is :running | :draining | :undoing) is some(step) {
-    prove rules.can_happen(state, :succeeded(step)) or rules.can_happen(state, :undone(step))
+    prove rules.can_happen(compiled.plan, state, :succeeded(step))
+      or rules.can_happen(compiled.plan, state, :undone(step))
   }
 }
 
@@ -88,7 +89,8 @@ pub proof fn work_never_grows(
   count: Int,
 ) {
   require 0 <= count <= plan.entries.size, state.statuses.size == plan.entries.size
-  require rules.can_happen(state, outcome), rules.is_sound_move(plan, state, outcome, actions, next)
+  require rules.can_happen(plan, state, outcome),
+    rules.is_sound_move(plan, state, outcome, actions, next)
   require consistency.keeps_to_path(plan, state, outcome, next), is_consistent(plan, state)
 
   claim work_left(plan, next, count)

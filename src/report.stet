@@ -55,7 +55,7 @@ pub fn standing(run: Trace) -> Text {
     (step, name) = match row.outcome {
       :succeeded(answered) => (answered, step_name(plan, answered))
       :undone(answered) => (answered, undo_name(plan, answered))
-      :failed(_) | :undo_failed(_) | :cancel => continue
+      :failed(_) | :dropped(_) | :undo_failed(_) | :cancel => continue
     }
 
     calls.push(if state.is_with_person(plan, step) { "{name} (with a person)" } else { name })
@@ -138,6 +138,7 @@ fn outcome_text(plan: Plan, state: State, outcome: Outcome) -> Text {
   match outcome {
     :succeeded(step) => "{step_name(plan, step)}:{success_word(plan, state, step)}"
     :failed(step) => "{step_name(plan, step)}:{failure_word(plan, state, step)}"
+    :dropped(step) => "{step_name(plan, step)}:drop"
     :undone(step) => "{undo_name(plan, step)}:{success_word(plan, state, step)}"
     :undo_failed(step) => "{undo_name(plan, step)}:{failure_word(plan, state, step)}"
     :cancel => "cancel"

@@ -238,7 +238,7 @@ fn compare_one_run(edit rng: random.Rng, task: Task, plan: Plan) {
       == actions_after(edit current, word)
     expect move.next.ending().map(ending => "{ending.name}") == current.ending
 
-    outcomes = move.next.possible_outcomes()
+    outcomes = move.next.possible_outcomes(plan)
     expect outcomes.map(outcome => outcome_text(plan, move.next, outcome)) == current.outcomes()
     if outcomes.is_empty() { return }
 

@@ -16,12 +16,20 @@ pub spec fn standing(state: State, step: Int) -> Standing {
 }
 
 // Only a call that's in flight can be answered, and only a workflow that's going can be canceled.
-pub spec fn can_happen(state: State, outcome: Outcome) -> Bool {
+pub spec fn can_happen(plan: Plan, state: State, outcome: Outcome) -> Bool {
   match outcome {
     :succeeded(step) | :failed(step) => standing(state, step) == :running
+    :dropped(step) => can_be_dropped(plan, state, step)
     :undone(step) | :undo_failed(step) => standing(state, step) == :undoing
     :cancel => any step in 0..state.statuses.size { standing(state, step) is :running | :undoing }
   }
+}
+
+// A person has the step itself, and not its undo, and it's marked escalate.
+pub spec fn can_be_dropped(plan: Plan, state: State, step: Int) -> Bool {
+  standing(state, step) == :running
+    and is_with_person(plan, state, step)
+    and plan.entries[step].step.policy == :escalate
 }
 
 // The run hasn't ended, and yet no call is in flight whose answer could move it on.
@@ -33,7 +41,7 @@ pub spec fn is_stuck(state: State) -> Bool {
 pub spec fn standing_after(state: State, outcome: Outcome, step: Int) -> Standing {
   match outcome {
     :succeeded(answered) | :undo_failed(answered) if answered == step => :completed
-    :failed(answered) | :undone(answered) if answered == step => :clear
+    :failed(answered) | :dropped(answered) | :undone(answered) if answered == step => :clear
     else => standing(state, step)
   }
 }
@@ -91,13 +99,13 @@ pub spec fn is_with_person(plan: Plan, state: State, step: Int) -> Bool {
   }
 }
 
-// A failure adds to a limited call's count. A success clears it, and so does being handed back.
+// A failure adds to a limited call's count. Any other answer clears it, and so does `back`.
 pub spec fn count_after(plan: Plan, state: State, outcome: Outcome, step: Int) -> Int {
   require 0 <= step < plan.entries.size
 
   count = state.counts.get(step)
   tries = match outcome {
-    :succeeded(answered) | :undone(answered) if answered == step => return 0
+    :succeeded(answered) | :dropped(answered) | :undone(answered) if answered == step => return 0
     :failed(answered) if answered == step => plan.entries[step].step.tries
     :undo_failed(answered) if answered == step => plan.entries[step].step.undo_tries
     else => return count

@@ -56,7 +56,7 @@ pub fn Trace.choices(self) -> [Row] { @compiled.rows[@state] }
 
 // Returns false, and changes nothing, if the outcome can't happen in the current state.
 pub fn Trace.follow(edit self, outcome: Outcome) -> Bool {
-  claim result == rules.can_happen(@compiled.states[old @state], outcome)
+  claim result == rules.can_happen(@compiled.plan, @compiled.states[old @state], outcome)
   claim if result {
     @rows.size == (old @rows).size + 1
       and (old @rows).is_prefix_of(@rows)

@@ -19,7 +19,7 @@ pub type Table {
   claim not has_hazard(@plan)
   claim are_consistent(@plan, @states)
   claim every at in 0..@states.size { are_sound(@plan, @states[at], @rows[at], @states) }
-  claim every at in 0..@states.size { are_complete(@states[at], @rows[at]) }
+  claim every at in 0..@states.size { are_complete(@plan, @states[at], @rows[at]) }
 
 pub data Row { outcome: Outcome, transition: Transition }
 pub data Transition { actions: Actions, next: Size }
@@ -41,7 +41,7 @@ pub spec fn are_consistent(plan: Plan, states: [State]) -> Bool {
 // Each row is for an outcome that can happen, keeps the rules, and leads to one of the states.
 pub spec fn are_sound(plan: Plan, state: State, rows: [Row], states: [State]) -> Bool {
   every row in rows {
-    rules.can_happen(state, row.outcome)
+    rules.can_happen(plan, state, row.outcome)
       and row.transition.next < states.size
       and rules.is_sound_move(
         plan,
@@ -56,9 +56,9 @@ pub spec fn are_sound(plan: Plan, state: State, rows: [Row], states: [State]) ->
 }
 
 // Every outcome that can happen has a row, and there are no more rows than outcomes.
-pub spec fn are_complete(state: State, rows: [Row]) -> Bool {
-  rows.size == state.outcome_count() and every outcome: Outcome {
-    if rules.can_happen(state, outcome) {
+pub spec fn are_complete(plan: Plan, state: State, rows: [Row]) -> Bool {
+  rows.size == state.outcome_count(plan) and every outcome: Outcome {
+    if rules.can_happen(plan, state, outcome) {
       any row in rows { row.outcome == outcome }
     }
   }
@@ -77,7 +77,7 @@ pub spec fn has_beginning(plan: Plan, states: [State]) -> Bool {
 
 pub spec fn has_successors(plan: Plan, state: State, states: [State]) -> Bool {
   not has_hazard(plan) and is_consistent(plan, state) and every outcome: Outcome {
-    if rules.can_happen(state, outcome) {
+    if rules.can_happen(plan, state, outcome) {
       if machine.advance(plan, state, outcome) returns move { states.has(move.next) }
     }
   }
@@ -88,22 +88,24 @@ pub spec fn is_too_large(plan: Plan, max_rows: Int) -> Bool {
   opaque
 
   every states: List<State> {
-    if is_whole(plan, states) { rows_needed(states) > max_rows }
+    if is_whole(plan, states) { rows_needed(plan, states) > max_rows }
   }
 }
 
 // That's the opening, and a row for each outcome in each state.
-pub spec fn rows_needed(states: [State]) -> Int { 1 + states.sum(state => state.outcome_count()) }
+pub spec fn rows_needed(plan: Plan, states: [State]) -> Int {
+  1 + states.sum(state => state.outcome_count(plan))
+}
 
 // States are numbered breadth first, in the order that they're found.
 pub fn compile(safe: SafePlan, max_rows: RowLimit = default_max_rows) -> Table {
   claim if succeeds { result.plan == safe.plan and result.row_count() <= max_rows }
   claim if succeeds { is_whole(safe.plan, result.states) }
-  claim if succeeds { result.row_count() == rows_needed(result.states) }
+  claim if succeeds { result.row_count() == rows_needed(safe.plan, result.states) }
   claim if fails { is_too_large(safe.plan, max_rows) }
 
   plan = safe.plan
-  var found = Found { max_rows }, rows = List<List<Row>>()
+  var found = Found { plan, max_rows }, rows = List<List<Row>>()
   opening = found.link(machine.begin(plan))
   while rows.size < found.states.size {
     spec states = found.states.keys()
@@ -112,7 +114,7 @@ pub fn compile(safe: SafePlan, max_rows: RowLimit = default_max_rows) -> Table {
     invariant consistency.is_first_try(plan, states[opening.next])
     invariant rules.is_sound_opening(plan, opening.actions, states[opening.next])
     invariant every at in 0..rows.size { are_sound(plan, states[at], rows[at], states) }
-    invariant every at in 0..rows.size { are_complete(states[at], rows[at]) }
+    invariant every at in 0..rows.size { are_complete(plan, states[at], rows[at]) }
     invariant every at in 0..rows.size { has_successors(plan, states[at], states) }
     invariant has_beginning(plan, states)
     invariant are_needed(plan, states) and found.max_rows == max_rows
@@ -121,7 +123,7 @@ pub fn compile(safe: SafePlan, max_rows: RowLimit = default_max_rows) -> Table {
     rows.push(rows_for(plan, state, edit found))
   }
 
-  proof counting_rows(found.states.keys(), rows)
+  proof counting_rows(plan, found.states.keys(), rows)
   Table { plan, opening, states: (take found.states).into_list(), rows }
 }
 
@@ -132,13 +134,13 @@ fn rows_for(plan: Plan, state: State, edit found: Found) -> List<Row> {
   claim are_consistent(plan, found.states.keys()) and found.max_rows == old found.max_rows
   claim (old found).states.keys().is_prefix_of(found.states.keys())
   claim if succeeds { are_sound(plan, state, result, found.states.keys()) }
-  claim if succeeds { are_complete(state, result) }
+  claim if succeeds { are_complete(plan, state, result) }
   claim if succeeds { has_successors(plan, state, found.states.keys()) }
   claim if are_needed(plan, (old found).states.keys()) {
     if fails { is_too_large(plan, found.max_rows) } else { are_needed(plan, found.states.keys()) }
   }
 
-  outcomes = state.possible_outcomes()
+  outcomes = state.possible_outcomes(plan)
   var rows = List<Row>()
   rows.reserve(outcomes.size)
   for at, outcome in outcomes {
@@ -160,14 +162,14 @@ fn rows_for(plan: Plan, state: State, edit found: Found) -> List<Row> {
 
 // The states that have been found so far. Each one's rows are counted as soon as it's found, well
 // before they're made, so that no more states are ever held than a table at the limit could have.
-type Found { max_rows: RowLimit, states: Set<State> = Set(), row_count: Int = 1 }
-  claim @row_count == rows_needed(@states.keys()) and @row_count <= @max_rows
+type Found { plan: read Plan, max_rows: RowLimit, states: Set<State> = Set(), row_count: Int = 1 }
+  claim @row_count == rows_needed(@plan, @states.keys()) and @row_count <= @max_rows
 
 // Replaces the move's next state with its number, and adds that state if it's new.
 fn Found.link(edit self, take move: Move) -> Transition {
   claim @max_rows == old @max_rows
   claim if fails {
-    cannot_fit((old @states).keys() + [(old move).next], @max_rows)
+    cannot_fit(@plan, (old @states).keys() + [(old move).next], @max_rows)
   }
 
   claim @states.keys() == (old @states).keys()
@@ -180,8 +182,8 @@ fn Found.link(edit self, take move: Move) -> Transition {
 
   if @states.position(move.next) is some(next) { return Transition { actions: move.actions, next } }
 
-  new_rows = move.next.outcome_count()
-  proof needing_rows(@states.keys() + [move.next], @max_rows)
+  new_rows = move.next.outcome_count(@plan)
+  proof needing_rows(@plan, @states.keys() + [move.next], @max_rows)
   if new_rows > @max_rows - @row_count { fail TooLarge {} }
   @row_count += new_rows
   @states.put(move.next)

@@ -10,11 +10,11 @@ spec fn are_needed(plan: Plan, needed: [State]) -> Bool {
 }
 
 // Any table that has these states is over the limit.
-spec fn cannot_fit(needed: [State], max_rows: Int) -> Bool {
+spec fn cannot_fit(plan: Plan, needed: [State], max_rows: Int) -> Bool {
   opaque
 
   every states: List<State> {
-    if has_all(states, needed) { rows_needed(states) > max_rows }
+    if has_all(states, needed) { rows_needed(plan, states) > max_rows }
   }
 }
 
@@ -22,37 +22,37 @@ spec fn has_all(states: [State], needed: [State]) -> Bool {
   every state in needed { states.has(state) }
 }
 
-proof fn needing_rows(needed: [State], max_rows: Int) {
+proof fn needing_rows(plan: Plan, needed: [State], max_rows: Int) {
   require needed.all_distinct(state => state)
 
-  claim if rows_needed(needed) > max_rows { cannot_fit(needed, max_rows) }
+  claim if rows_needed(plan, needed) > max_rows { cannot_fit(plan, needed, max_rows) }
 
   prove every states: List<State> {
-    if has_all(states, needed) { rows_needed(needed) <= rows_needed(states) }
+    if has_all(states, needed) { rows_needed(plan, needed) <= rows_needed(plan, states) }
   } by {
-    some_need_no_more(needed, states)
+    some_need_no_more(plan, needed, states)
   }
 }
 
-proof fn some_need_no_more(few: [State], states: [State]) {
+proof fn some_need_no_more(plan: Plan, few: [State], states: [State]) {
   require few.all_distinct(state => state), has_all(states, few)
   decreases few.size
 
-  claim rows_needed(few) <= rows_needed(states)
+  claim rows_needed(plan, few) <= rows_needed(plan, states)
 
   if few.last() is some(last) and states.find(last) is some(at) {
-    some_need_no_more(few[..few.size - 1], states.without(at))
+    some_need_no_more(plan, few[..few.size - 1], states.without(at))
   }
 }
 
-proof fn counting_rows(states: [State], rows: [List<Row>]) {
+proof fn counting_rows(plan: Plan, states: [State], rows: [List<Row>]) {
   require rows.size == states.size
-  require every at in 0..states.size { rows[at].size == states[at].outcome_count() }
+  require every at in 0..states.size { rows[at].size == states[at].outcome_count(plan) }
 
-  claim 1 + rows.sum(list => list.size) == rows_needed(states)
+  claim 1 + rows.sum(list => list.size) == rows_needed(plan, states)
 
   if states.size > 0 {
-    counting_rows(states[..states.size - 1], rows[..rows.size - 1])
+    counting_rows(plan, states[..states.size - 1], rows[..rows.size - 1])
   }
 }
 
@@ -65,13 +65,13 @@ proof fn going_on(
   next: State,
   max_rows: Int,
 ) {
-  require not has_hazard(plan), is_consistent(plan, state), rules.can_happen(state, outcome)
+  require not has_hazard(plan), is_consistent(plan, state), rules.can_happen(plan, state, outcome)
   require found.has(state)
   require machine.advance(plan, state, outcome) returns _,
     machine.advance(plan, state, outcome).next == next
 
   claim if are_needed(plan, found) { are_needed(plan, found + [next]) }
-  claim if are_needed(plan, found) and cannot_fit(found + [next], max_rows) {
+  claim if are_needed(plan, found) and cannot_fit(plan, found + [next], max_rows) {
     is_too_large(plan, max_rows)
   }
 }

@@ -67,7 +67,8 @@ proof fn tallying_a_move(
   seen: Tally,
 ) {
   require call.step < plan.entries.size, state.statuses.size == plan.entries.size
-  require rules.can_happen(state, outcome), rules.is_sound_move(plan, state, outcome, actions, next)
+  require rules.can_happen(plan, state, outcome),
+    rules.is_sound_move(plan, state, outcome, actions, next)
   require consistency.keeps_to_path(plan, state, outcome, next)
   require tally_adds_up(plan, state, call, seen)
   require seen.has_no_negatives()
