@@ -23,6 +23,11 @@ pub fn Counts.get(self, step: Int) -> Size {
   @items.first_where(item => item.step == step)?.failures else 0
 }
 
+// How many of the steps whose counts aren't 0 pass the test.
+pub fn Counts.count(self, is_wanted: fn(Size) -> Bool) -> Size {
+  @items.count(item => is_wanted(item.step))
+}
+
 pub fn Counts.set(edit self, step: Size, failures: Size) {
   claim every other: Int {
     @get(other) == if other == step { failures } else { (old self).get(other) }

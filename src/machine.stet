@@ -90,13 +90,12 @@ pub fn State.possible_outcomes(self, plan: Plan) -> List<Outcome> {
     invariant outcomes.is_empty()
       == every done in 0..step { standing(self, done) is :clear | :completed }
 
-    match status {
-      :running | :draining => {
-        outcomes.append([:succeeded(step), :failed(step)])
-        if @can_drop(plan, step) { outcomes.push(:dropped(step)) }
-      }
-      :undoing => outcomes.append([:undone(step), :undo_failed(step)])
-      :idle | :due | :completed | :owed => {}
+    if not is_in_flight(status) { continue }
+    if status == :undoing {
+      outcomes.append([:undone(step), :undo_failed(step)])
+    } else {
+      outcomes.append([:succeeded(step), :failed(step)])
+      if @can_drop(plan, step) { outcomes.push(:dropped(step)) }
     }
   }
 
@@ -107,14 +106,9 @@ pub fn State.possible_outcomes(self, plan: Plan) -> List<Outcome> {
 // Each call in flight can succeed or fail, and some can be dropped. While there is one, a cancel
 // can come.
 pub fn State.outcome_count(self, plan: Plan) -> Size {
-  var answers = 0
-  for step, status in @statuses {
-    if is_in_flight(status) {
-      answers += if @can_drop(plan, step) { 3 } else { 2 }
-    }
-  }
-
-  if answers == 0 { 0 } else { answers + 1 }
+  calls = @statuses.count(is_in_flight)
+  drops = @counts.count(step => @can_drop(plan, step))  // A step that a person has is counted.
+  if calls == 0 { 0 } else { 2 * calls + drops + 1 }
 }
 
 fn State.can_drop(self, plan: Plan, step: Size) -> Bool {
