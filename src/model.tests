@@ -12,7 +12,13 @@ pub data Step {
   stage: Stage = :fresh,
 }
 
-pub data Call { tries: Int? = none, failures: Int = 0, is_with_person: Bool = false }
+pub data Call {
+  tries: Int? = none,
+  escalates: Bool = false,
+  failures: Int = 0,
+  is_with_person: Bool = false,
+}
+
 pub type Stage = fresh | running | succeeded | failed | undoing | undone
 
 pub data Model {
@@ -96,6 +102,8 @@ fn Step.record(edit self, outcome: Str) {
     @call.hear(answer)
     if is_success {
       @stage = :succeeded
+    } else if @call.escalates {
+      @stage = if answer == "drop" { :failed } else { :fresh }
     } else if @is_retried or (@call.tries is not none and @call.tries != @call.failures) {
       @stage = :fresh
     } else {
@@ -105,17 +113,22 @@ fn Step.record(edit self, outcome: Str) {
   }
 }
 
+fn Call.limit(self) -> Int? {
+  if @escalates { @tries else 1 } else { @tries }
+}
+
 fn Call.outcomes(self, name: Str) -> List<Text> {
+  if @is_with_person and @escalates { return ["{name}:done", "{name}:back", "{name}:drop"] }
   if @is_with_person { ["{name}:done", "{name}:back"] } else { ["{name}:ok", "{name}:fail"] }
 }
 
 fn Call.hear(edit self, answer: Str) {
   @is_with_person = false
-  @failures = if answer == "fail" and @tries is not none { @failures + 1 } else { 0 }
+  @failures = if answer == "fail" and @limit() is not none { @failures + 1 } else { 0 }
 }
 
 fn Call.make(edit self, name: Str) -> Text {
-  @is_with_person = @tries == @failures
+  @is_with_person = @limit() == @failures
   if @is_with_person { "hand over {name}" } else { name }
 }
 

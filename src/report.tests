@@ -45,6 +45,7 @@ fn short_form(task: Task) -> Text {
       + (if step.undo.tries is some(tries) { "~{tries}" } else { "" })
       + (if step.is_irreversible { "!" } else { "" })
       + (if step.is_retried { "*" } else { "" })
+      + (if step.call.escalates { "^" } else { "" })
     :sequence(tasks) => "seq( {tasks.map(short_form).join(" ")} )"
     :parallel(tasks) => "par( {tasks.map(short_form).join(" ")} )"
     :alternatives(tasks) => "alt( {tasks.map(short_form).join(" ")} )"
@@ -61,6 +62,18 @@ fn check_limits(safe: safety.SafePlan, whole: Table) {
   expect transitions.compile(safe, row_count - 1) fails transitions.TooLarge {}
 }
 
+// If a step has been given up, or is keeping a cancel pending, drop leads where back does.
+fn check_late_drops(compiled: Table) {
+  for at, state in compiled.states {
+    for row in compiled.rows[at] {
+      :dropped(step) = row.outcome else continue
+      if state.statuses[step] == :draining or state.phase == :cancel_pending {
+        expect compiled.rows[at].has(Row { ..row, outcome: :failed(step) })
+      }
+    }
+  }
+}
+
 // Returns whether the workflow was accepted.
 fn compare_with_model(task: Task) -> Bool {
   must_refuse = model.can_fail_after_irreversible(task)
@@ -73,6 +86,7 @@ fn compare_with_model(task: Task) -> Bool {
 
   compiled = transitions.compile(safe)
   check_limits(safe, compiled)
+  check_late_drops(compiled)
 
   rows = printed_rows(compiled)
   var first = Model { task }
@@ -135,6 +149,38 @@ test "every workflow of two steps with tries agrees with the model" {
   _ = compare_with_model(group(each(0..3), [each_limited_step("a"), each_limited_step("b")]))
 }
 
+fn each_escalating_step(name: Str, tries: Int?) -> Task {
+  call = model.Call { tries, escalates: true }
+  :step(model.Step { name, is_irreversible: each(false, true), is_retried: false, call })
+}
+
+test "every workflow of two steps with escalate agrees with the model" {
+  a = each_escalating_step("a", each(none, some(2)))
+  b = if each(false, true) {
+    each_limited_step("b")
+  } else {
+    each_escalating_step("b", each(none, some(2)))
+  }
+
+  _ = compare_with_model(group(each(0..3), if each(false, true) { [a, b] } else { [b, a] }))
+}
+
+fn each_step_of_any_policy(name: Str) -> Task {
+  if each(false, true) { each_step(name) } else { each_escalating_step(name, none) }
+}
+
+test "every workflow of three steps with escalate agrees with the model" {
+  set_time_limit(120s)
+  a = each_step_of_any_policy("a")
+  b = each_step_of_any_policy("b")
+  c = each_step_of_any_policy("c")
+  if not [a, b, c].any(task => task.steps()[0].call.escalates) { return }
+  outer = each(0..3)
+  inner = each(0..3)
+  _ = compare_with_model(group(outer, [group(inner, [a, b]), c]))
+  _ = compare_with_model(group(outer, [a, group(inner, [b, c])]))
+}
+
 // Makes the steps numbered `start..end`. Those before `pivot` are undoable and those after it are
 // retried, so that many workflows are accepted.
 fn random_task(edit rng: random.Rng, start: Int, end: Int, pivot: Int) -> Task {
@@ -190,6 +236,28 @@ test "larger workflows with tries agree with the model" (seed: u64) {
   _ = compare_with_model(with_tries(edit rng, task, 3))
 }
 
+// Marks about half of the steps that aren't retried.
+fn with_escalation(edit rng: random.Rng, task: Task) -> Task {
+  match task {
+    :step(step) => :step(model.Step {
+      ..step,
+      call: model.Call { ..step.call, escalates: not step.is_retried and rng.below(2) == 0 },
+    })
+    :sequence(tasks) => :sequence(tasks.map(inner => with_escalation(edit rng, inner)))
+    :parallel(tasks) => :parallel(tasks.map(inner => with_escalation(edit rng, inner)))
+    :alternatives(tasks) => :alternatives(tasks.map(inner => with_escalation(edit rng, inner)))
+  }
+}
+
+test "larger workflows with escalate and tries agree with the model" (seed: u64) {
+  set_time_limit(120s)
+  var rng = random.new(seed)
+  size = 3 + rng.below(2)
+  pivot = rng.below(2 * size)
+  task = with_tries(edit rng, random_task(edit rng, 0, size, pivot), 2)
+  _ = compare_with_model(with_escalation(edit rng, task))
+}
+
 // Makes any mix of steps and groups, including groups of one member.
 fn ragged_task(edit rng: random.Rng, start: Int, end: Int) -> Task {
   if end - start == 1 and rng.below(4) > 0 {
@@ -242,12 +310,19 @@ fn compare_one_run(edit rng: random.Rng, task: Task, plan: Plan) {
     expect outcomes.map(outcome => outcome_text(plan, move.next, outcome)) == current.outcomes()
     if outcomes.is_empty() { return }
 
-    // Each call in flight has a success and then a failure, and the cancel comes last.
-    success = 2 * rng.below(outcomes.size / 2)
+    // Most answers are successes, but a step that can be dropped often is.
+    is_trouble = rng.below(odds_of_trouble) == 0
+    answers = outcomes.filter(answer => match answer {
+      :succeeded(_) | :undone(_) => not is_trouble
+      :failed(_) | :undo_failed(_) => is_trouble
+      :dropped(_) => true
+      :cancel => false
+    })
+
     outcome = if rng.below(4 * odds_of_trouble) == 0 {
       Outcome.cancel
     } else {
-      outcomes[success + Int(rng.below(odds_of_trouble) == 0)]
+      answers[rng.below(answers.size)]
     }
 
     word = outcome_text(plan, move.next, outcome)
@@ -270,6 +345,18 @@ test "workflows of up to 40 steps with tries agree with the model along random p
   var rng = random.new(seed)
   plain = mended(ragged_task(edit rng, 0, 5 + rng.below(36)))
   task = with_tries(edit rng, plain, 2)
+  safe = safety.accept(plan_of(short_form(task)))
+  for _ in 0..5 { compare_one_run(edit rng, task, safe.plan) }
+}
+
+test "workflows of up to 40 steps with escalate agree with the model along random paths" (
+  seed: u64,
+) {
+  set_time_limit(120s)
+  var rng = random.new(seed)
+  plain = mended(ragged_task(edit rng, 0, 5 + rng.below(36)))
+  limited = with_tries(edit rng, plain, 2)
+  task = with_escalation(edit rng, limited)
   safe = safety.accept(plan_of(short_form(task)))
   for _ in 0..5 { compare_one_run(edit rng, task, safe.plan) }
 }
