@@ -129,11 +129,11 @@ pub spec fn revives_nothing(plan: Plan, before: State, after: State) -> Bool {
   }
 }
 
-// The step isn't marked retry, and has no try left after this one.
+// The step isn't marked retry or escalate, and has no try left after this one.
 pub spec fn is_on_last_try(plan: Plan, state: State, step: Int) -> Bool {
   require 0 <= step < plan.entries.size
 
-  plan.entries[step].step.policy != :retry
+  plan.entries[step].step.policy == :plain
     and state.counts.get(step) + 1 >= (plan.entries[step].step.tries else 1)
 }
 
@@ -192,18 +192,19 @@ pub spec fn has_cause(plan: Plan, state: State, outcome: Outcome, next: State) -
     and next.statuses.size == state.statuses.size
     and every step in 0..state.statuses.size {
       if is_chosen(next.statuses[step]) and not is_chosen(state.statuses[step]) {
-        outcome is :failed(failed)
-          and fails_for_good(plan, state, failed)
+        outcome is :failed(failed) | :dropped(failed)
+          and fails_for_good(plan, state, outcome, failed)
           and takes_over(plan, failed, step)
       }
     }
 }
 
-// Whether a failure of the step, in this state, is one for good.
-pub spec fn fails_for_good(plan: Plan, state: State, step: Size) -> Bool {
+// Whether the outcome, in this state, is the step's failure for good.
+pub spec fn fails_for_good(plan: Plan, state: State, outcome: Outcome, step: Size) -> Bool {
   step < plan.entries.size
     and state.statuses.get(step) == :running
-    and is_on_last_try(plan, state, step)
+    and (outcome == :dropped(step)
+      or (outcome == :failed(step) and is_on_last_try(plan, state, step)))
 }
 
 pub spec fn explains_phase(plan: Plan, state: State, outcome: Outcome, next: Phase) -> Bool {
@@ -212,8 +213,8 @@ pub spec fn explains_phase(plan: Plan, state: State, outcome: Outcome, next: Pha
     :forward => phase == :forward and outcome != :cancel
     :cancel_pending | :canceling => phase is :cancel_pending | :canceling or outcome == :cancel
     :failing => phase == :failing
-      or (outcome is :failed(step)
-        and fails_for_good(plan, state, step)
+      or (outcome is :failed(step) | :dropped(step)
+        and fails_for_good(plan, state, outcome, step)
         and is_last_resort(plan, step))
     :committed => true  // This one is explained by `keeps_irreversible`.
   }

@@ -23,9 +23,21 @@ pub fn Counts.get(self, step: Int) -> Size {
   @items.first_where(item => item.step == step)?.failures else 0
 }
 
-// How many of the steps whose counts aren't 0 pass the test.
-pub fn Counts.count(self, is_wanted: fn(Size) -> Bool) -> Size {
-  @items.count(item => is_wanted(item.step))
+// The steps whose counts aren't 0.
+pub fn Counts.steps(self) -> List<Size> {
+  claim every step: Size {
+    if @get(step) > 0 { result.has(step) }
+  }
+
+  claim every size: Int {
+    if @is_within(size) {
+      every step in result { step < size }
+    }
+  }
+
+  claim result.all_distinct(step => step)
+
+  @items.map(item => item.step)
 }
 
 pub fn Counts.set(edit self, step: Size, failures: Size) {

@@ -4,7 +4,7 @@
 part of tracing
 
 // A step succeeds at most once. It's only started again after a failure, and unless it's marked
-// retry, no more often than its tries allow.
+// retry or escalate, no more often than its tries allow.
 pub proof fn nothing_is_done_twice(run: Trace, step: Size) {
   require step < run.compiled.plan.entries.size
 
@@ -12,7 +12,7 @@ pub proof fn nothing_is_done_twice(run: Trace, step: Size) {
   claim successes(run.rows, step) <= 1
   claim starts <= 1 + failures(run.rows, step)
   spec written = run.compiled.plan.entries[step].step
-  claim if written.policy != :retry { starts <= (written.tries else 1) }
+  claim if written.policy == :plain { starts <= (written.tries else 1) }
 }
 
 // A step gets one undo for its success, and another only when an undo has failed.
@@ -170,8 +170,8 @@ pub proof fn tries_are_limited(run: Trace, call: Call) {
   prove tally_adds_up(run.compiled.plan, run.compiled.states[run.state], call, seen)
 }
 
-// A person only gets a retry step or an undo, and only after N more of its tries have failed. As
-// long as they have it, those are all the tries that were ever sent.
+// A person only gets a retry or escalate step or an undo, and only after N more of its tries have
+// failed. As long as they have it, those are all the tries that were ever sent.
 pub proof fn a_person_comes_last(run: Trace, call: Call) {
   require call.step < run.compiled.plan.entries.size
 

@@ -82,13 +82,15 @@ pub fn advance(plan: Plan, state: State, outcome: Outcome) -> Move {
 
 pub fn State.possible_outcomes(self, plan: Plan) -> List<Outcome> {
   claim every outcome: Outcome { result.has(outcome) == can_happen(plan, self, outcome) }
-  claim result.size == @outcome_count(plan)
+  claim result.size == rules.outcome_count(plan, self)
 
   var outcomes = List<Outcome>()
   for step, status in @statuses {
     invariant every outcome in outcomes { can_happen(plan, self, outcome) }
     invariant outcomes.is_empty()
       == every done in 0..step { standing(self, done) is :clear | :completed }
+    invariant outcomes.size
+      == 2 * @statuses[..step].count(is_in_flight) + rules.drop_count(plan, self, step)
 
     if not is_in_flight(status) { continue }
     if status == :undoing {
@@ -106,12 +108,18 @@ pub fn State.possible_outcomes(self, plan: Plan) -> List<Outcome> {
 // Each call in flight can succeed or fail, and some can be dropped. While there is one, a cancel
 // can come.
 pub fn State.outcome_count(self, plan: Plan) -> Size {
+  claim result == rules.outcome_count(plan, self)
+
   calls = @statuses.count(is_in_flight)
-  drops = @counts.count(step => @can_drop(plan, step))  // A step that a person has is counted.
+  counted = @counts.steps()  // These include all that a person has.
+  drops = counted.count(step => @can_drop(plan, step))
+  proof rules.counting_drops(plan, self, counted, @statuses.size)
   if calls == 0 { 0 } else { 2 * calls + drops + 1 }
 }
 
 fn State.can_drop(self, plan: Plan, step: Size) -> Bool {
+  claim result == rules.can_be_dropped(plan, self, step)
+
   @statuses[step] is :running | :draining
     and plan.entries[step].step.policy == :escalate
     and @is_with_person(plan, step)

@@ -32,6 +32,34 @@ pub spec fn can_be_dropped(plan: Plan, state: State, step: Int) -> Bool {
     and plan.entries[step].step.policy == :escalate
 }
 
+// How many outcomes can happen.
+pub spec fn outcome_count(plan: Plan, state: State) -> Int {
+  claim result >= 0
+
+  calls = state.statuses.count(status => status is :running | :draining | :undoing)
+  if calls == 0 { 0 } else { 2 * calls + drop_count(plan, state, state.statuses.size) + 1 }
+}
+
+// How many of the steps before `end` can be dropped.
+pub spec fn drop_count(plan: Plan, state: State, end: Int) -> Int {
+  claim result >= 0
+
+  if end <= 0 { return 0 }
+  drop_count(plan, state, end - 1) + Int(can_be_dropped(plan, state, end - 1))
+}
+
+pub proof fn counting_drops(plan: Plan, state: State, counted: [Size], end: Size) {
+  require counted.all_distinct(step => step)
+  require every step: Size {
+    if state.counts.get(step) > 0 { counted.has(step) }
+  }
+
+  claim counted.count(step => step < end and can_be_dropped(plan, state, step))
+    == drop_count(plan, state, end)
+
+  if end > 0 { counting_drops(plan, state, counted, end - 1) }
+}
+
 // The run hasn't ended, and yet no call is in flight whose answer could move it on.
 pub spec fn is_stuck(state: State) -> Bool {
   state.ending() is none

@@ -13,6 +13,7 @@ pub spec data Tally {
   handed_over: Int = 0,
   done: Int = 0,
   handed_back: Int = 0,
+  dropped: Int = 0,
 }
 
 pub spec fn tally(compiled: Table, rows: [Row], call: Call) -> Tally {
@@ -25,8 +26,10 @@ pub spec fn tally(compiled: Table, rows: [Row], call: Call) -> Tally {
     }
 
   claim if not call.is_undo {
-    result.failed + result.handed_back == failures(rows, call.step)
+    result.failed + result.handed_back + result.dropped == failures(rows, call.step)
   }
+
+  claim result.dropped == if call.is_undo { 0 } else { drops(rows, call.step) }
 
   var earlier = Tally {}
   if rows.last() is some(row) {
@@ -48,6 +51,7 @@ pub spec fn Tally.with_answer(self, call: Call, outcome: Outcome, is_from_person
     failed: @failed + Int(outcome == call.failure() and not is_from_person),
     done: @done + Int(outcome == call.success() and is_from_person),
     handed_back: @handed_back + Int(outcome == call.failure() and is_from_person),
+    dropped: @dropped + Int(outcome == :dropped(call.step) and not call.is_undo),
   }
 }
 
@@ -60,10 +64,10 @@ pub spec fn Tally.with_calls(self, calls: Int, is_to_person: Bool) -> Tally {
 }
 
 // How many times the call has been handed over without an answer from the person.
-pub spec fn Tally.with_people(self) -> Int { @handed_over - @done - @handed_back }
+pub spec fn Tally.with_people(self) -> Int { @handed_over - @done - @handed_back - @dropped }
 
 pub spec fn Tally.has_no_negatives(self) -> Bool {
-  [@sent, @succeeded, @failed, @handed_over, @done, @handed_back].all(times => times >= 0)
+  [@sent, @succeeded, @failed, @handed_over, @done, @handed_back, @dropped].all(times => times >= 0)
 }
 
 pub spec fn tallies_add_up(compiled: Table, rows: [Row], state: State) -> Bool {
@@ -86,7 +90,8 @@ pub spec fn tally_adds_up(plan: Plan, state: State, call: Call, seen: Tally) -> 
   is_with_person = is_in_flight and rules.is_with_person(plan, state, call.step)
   count = state.counts.get(call.step)
   seen.sent == seen.succeeded + seen.failed + Int(is_in_flight and not is_with_person)
-    and seen.handed_over == seen.done + seen.handed_back + Int(is_with_person)
+    and seen.handed_over == seen.done + seen.handed_back + seen.dropped + Int(is_with_person)
+    and (plan.entries[call.step].step.policy == :escalate or seen.dropped == 0)
     and (call.can_go_to_person(plan) or seen.handed_over == 0)
     and (state.statuses.get(call.step) is not some(:idle | :completed) or count == 0)
     and (not call.is_wanted(state) or explains_count(plan, call, seen, count))
@@ -101,7 +106,7 @@ pub spec fn explains_count(plan: Plan, call: Call, seen: Tally, count: Int) -> B
   require call.step < plan.entries.size
 
   some(tries) = call.tries(plan) else return count == 0
-  seen.succeeded + seen.done == 0
+  seen.succeeded + seen.done + seen.dropped == 0
     and seen.failed == tries * seen.handed_back + count
     and (count < tries or (count == tries and call.can_go_to_person(plan)))
 }
@@ -120,11 +125,11 @@ pub spec fn Call.tries(self, plan: Plan) -> Int? {
   if @is_undo { plan.entries[@step].step.undo_tries } else { plan.entries[@step].step.tries }
 }
 
-// It has a limit on its tries, and can't fail for good.
+// It has a limit on its tries, and using them up isn't a failure for good.
 pub spec fn Call.can_go_to_person(self, plan: Plan) -> Bool {
   require @step < plan.entries.size
 
-  @tries(plan) is not none and (@is_undo or plan.entries[@step].step.policy == :retry)
+  @tries(plan) is not none and (@is_undo or plan.entries[@step].step.policy != :plain)
 }
 
 pub spec fn Call.times_in(self, actions: Actions) -> Int {

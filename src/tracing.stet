@@ -216,16 +216,24 @@ pub spec fn successes(rows: [Row], step: Size) -> Int {
   rows.count(row => row.outcome == :succeeded(step))
 }
 
+// These include being handed back and being dropped.
 pub spec fn failures(rows: [Row], step: Size) -> Int {
-  rows.count(row => row.outcome == :failed(step))
+  rows.count(row => row.outcome == :failed(step)) + drops(rows, step)
 }
 
-// These are the failures that came on the step's last try, if it can fail for good.
+pub spec fn drops(rows: [Row], step: Size) -> Int {
+  rows.count(row => row.outcome == :dropped(step))
+}
+
+// A plain step fails for good on its last try, and an escalate step only by being dropped.
 pub spec fn final_failures(plan: Plan, rows: [Row], step: Size) -> Int {
   require step < plan.entries.size
 
-  if plan.entries[step].step.policy == :retry { return 0 }
-  max(failures(rows, step) + 1 - (plan.entries[step].step.tries else 1), 0)
+  match plan.entries[step].step.policy {
+    :plain => max(failures(rows, step) + 1 - (plan.entries[step].step.tries else 1), 0)
+    :retry => 0
+    :escalate => drops(rows, step)
+  }
 }
 
 pub spec fn undos_done(rows: [Row], step: Size) -> Int {

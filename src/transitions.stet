@@ -57,7 +57,7 @@ pub spec fn are_sound(plan: Plan, state: State, rows: [Row], states: [State]) ->
 
 // Every outcome that can happen has a row, and there are no more rows than outcomes.
 pub spec fn are_complete(plan: Plan, state: State, rows: [Row]) -> Bool {
-  rows.size == state.outcome_count(plan) and every outcome: Outcome {
+  rows.size == rules.outcome_count(plan, state) and every outcome: Outcome {
     if rules.can_happen(plan, state, outcome) {
       any row in rows { row.outcome == outcome }
     }
@@ -94,7 +94,7 @@ pub spec fn is_too_large(plan: Plan, max_rows: Int) -> Bool {
 
 // That's the opening, and a row for each outcome in each state.
 pub spec fn rows_needed(plan: Plan, states: [State]) -> Int {
-  1 + states.sum(state => state.outcome_count(plan))
+  1 + states.sum(state => rules.outcome_count(plan, state))
 }
 
 // States are numbered breadth first, in the order that they're found.
@@ -117,7 +117,7 @@ pub fn compile(safe: SafePlan, max_rows: RowLimit = default_max_rows) -> Table {
     invariant every at in 0..rows.size { are_complete(plan, states[at], rows[at]) }
     invariant every at in 0..rows.size { has_successors(plan, states[at], states) }
     invariant has_beginning(plan, states)
-    invariant are_needed(plan, states) and found.max_rows == max_rows
+    invariant are_needed(plan, states) and found.max_rows == max_rows and found.plan == plan
 
     state = copy found.states.key_at(rows.size)
     rows.push(rows_for(plan, state, edit found))
@@ -130,7 +130,8 @@ pub fn compile(safe: SafePlan, max_rows: RowLimit = default_max_rows) -> Table {
 fn rows_for(plan: Plan, state: State, edit found: Found) -> List<Row> {
   proved require not has_hazard(plan), is_consistent(plan, state)
   proved require are_consistent(plan, found.states.keys())
-  proved require found.states.keys().has(state)
+  proved require found.states.keys().has(state), found.plan == plan
+  claim found.plan == plan
   claim are_consistent(plan, found.states.keys()) and found.max_rows == old found.max_rows
   claim (old found).states.keys().is_prefix_of(found.states.keys())
   claim if succeeds { are_sound(plan, state, result, found.states.keys()) }
@@ -167,7 +168,7 @@ type Found { plan: read Plan, max_rows: RowLimit, states: Set<State> = Set(), ro
 
 // Replaces the move's next state with its number, and adds that state if it's new.
 fn Found.link(edit self, take move: Move) -> Transition {
-  claim @max_rows == old @max_rows
+  claim @max_rows == old @max_rows and @plan == old @plan
   claim if fails {
     cannot_fit(@plan, (old @states).keys() + [(old move).next], @max_rows)
   }

@@ -47,7 +47,7 @@ proof fn some_need_no_more(plan: Plan, few: [State], states: [State]) {
 
 proof fn counting_rows(plan: Plan, states: [State], rows: [List<Row>]) {
   require rows.size == states.size
-  require every at in 0..states.size { rows[at].size == states[at].outcome_count(plan) }
+  require every at in 0..states.size { rows[at].size == rules.outcome_count(plan, states[at]) }
 
   claim 1 + rows.sum(list => list.size) == rows_needed(plan, states)
 

@@ -110,8 +110,8 @@ proof fn explaining_the_phase(run: Trace, row: Row) {
   claim explains_phase(plan, run.rows + [row], next.phase)
 
   prove consistency.has_cause(plan, run.compiled.states[run.state], row.outcome, next)
-  if row.outcome is :failed(step)
-      and consistency.fails_for_good(plan, run.compiled.states[run.state], step) {
+  if row.outcome is :failed(step) | :dropped(step)
+      and consistency.fails_for_good(plan, run.compiled.states[run.state], row.outcome, step) {
     failing_for_good(run, row, step)
   }
 
@@ -151,7 +151,7 @@ proof fn explaining_the_path(run: Trace, row: Row) {
   } by {
     if consistency.is_chosen(state.statuses[later]) {
       failure_is_remembered(plan, run.rows, row, earlier, later, later)
-    } else if row.outcome is :failed(failed) {
+    } else if row.outcome is :failed(failed) | :dropped(failed) {
       prove consistency.takes_over(plan, failed, later)
       if earlier < failed and plan.written_relation(earlier, failed) == :alternatives {
         failure_is_remembered(plan, run.rows, row, earlier, failed, later)

@@ -48,7 +48,7 @@ proof fn becoming_wanted(run: Trace, row: Row, call: Call) {
     if call.is_undo {
       prove may_succeed(plan, state, step)
       prove successes(run.rows, step) == 0
-    } else if row.outcome is :failed(failed) {
+    } else if row.outcome is :failed(failed) | :dropped(failed) {
       prove consistency.takes_over(plan, failed, step)
       prove may_succeed(plan, state, failed)
       prove not consistency.is_past(plan, state, step)
@@ -103,14 +103,16 @@ proof fn tallying_a_move(
   }
 }
 
-// A failure is the step's last try in the state's count just when it is in the run's history.
+// A failure is one for good by the state's count just when it is by the run's history.
 proof fn failing_for_good(run: Trace, row: Row, step: Size) {
-  require step < run.compiled.plan.entries.size, row.outcome == :failed(step)
+  require step < run.compiled.plan.entries.size
+  require row.outcome == :failed(step) or row.outcome == :dropped(step)
+  require rules.can_happen(run.compiled.plan, run.compiled.states[run.state], row.outcome)
   require run.compiled.states[run.state].statuses[step] == :running
 
   spec plan = run.compiled.plan
   claim (final_failures(plan, run.rows + [row], step) > 0)
-    == consistency.is_on_last_try(plan, run.compiled.states[run.state], step)
+    == consistency.fails_for_good(plan, run.compiled.states[run.state], row.outcome, step)
 
   prove tally_adds_up(
     plan,
@@ -135,7 +137,8 @@ proof fn giving_one_turn(run: Trace, row: Row) {
         + Int(may_succeed(plan, next, step))
       <= 1
   } by {
-    if row.outcome == :failed(step) and state.statuses[step] == :running {
+    if (row.outcome == :failed(step) or row.outcome == :dropped(step))
+        and state.statuses[step] == :running {
       failing_for_good(run, row, step)
     }
   }
