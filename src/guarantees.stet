@@ -199,3 +199,61 @@ pub proof fn a_call_is_in_one_place(run: Trace, call: Call) {
 
   prove tally_adds_up(run.compiled.plan, run.compiled.states[run.state], call, seen)
 }
+
+// A run can take a drop just while a person has an escalate step, and not its undo.
+pub proof fn only_a_person_drops(run: Trace, step: Size) {
+  require step < run.compiled.plan.entries.size
+
+  spec seen = tally(run.compiled, run.rows, Call { step })
+  claim (any row in run.choices() { row.outcome == :dropped(step) })
+    == (run.compiled.plan.entries[step].step.policy == :escalate and seen.with_people() == 1)
+
+  plan = run.compiled.plan
+  state = run.compiled.states[run.state]
+  prove tally_adds_up(plan, state, Call { step }, seen)
+  prove rules.can_happen(plan, state, :dropped(step))
+    == (plan.entries[step].step.policy == :escalate and seen.with_people() == 1)
+}
+
+// Until an escalate step is dropped, it takes another step's failure to start an alternative to it,
+// or to fail the workflow.
+pub proof fn escalating_gives_nothing_up(run: Trace, step: Size, later: Size) {
+  spec plan = run.compiled.plan
+
+  require step < plan.entries.size, plan.entries[step].step.policy == :escalate
+  require drops(run.rows, step) == 0
+
+  claim if step < later < plan.entries.size
+      and plan.written_relation(step, later) == :alternatives
+      and latest_calls(run.compiled, run.rows).starts.has(later) {
+    any other in 0..later {
+      other != step
+        and final_failures(plan, run.rows, other) > 0
+        and plan.written_relation(other, later) == :alternatives
+        and plan.written_relation(other, step) != :alternatives
+    }
+  }
+
+  claim if run.compiled.states[run.state].ending() is some(:failed) {
+    any other in 0..plan.entries.size {
+      other != step and final_failures(plan, run.rows, other) > 0
+    }
+  }
+}
+
+// A step that has been dropped is never sent or handed over again. Nor is anything waiting for it,
+// or undoing what didn't happen.
+pub proof fn a_drop_is_final(run: Trace, step: Size) {
+  require step < run.compiled.plan.entries.size, drops(run.rows, step) > 0
+
+  claim not latest_calls(run.compiled, run.rows).starts.has(step)
+  claim not run.awaits(step) and drops(run.rows, step) == 1
+  claim successes(run.rows, step) == 0 and undos_sent(run.rows, step) == 0
+
+  prove tally_adds_up(
+    run.compiled.plan,
+    run.compiled.states[run.state],
+    Call { step },
+    tally(run.compiled, run.rows, Call { step }),
+  )
+}
