@@ -83,3 +83,22 @@ for workflow in 'choices 24' 'branches 3' 'branches 10000'; do
   $workflow | with_tries 99 > big.flow
   expect_too_large 1000000 check big.flow
 done
+
+with_escalate() { sed -E 's/undo [a-z_0-9]+( tries [0-9]+)?/& escalate/g'; }
+
+# A step now also has two states with a person, given up or not, and each has a row for a drop.
+steps 1000 | with_tries 99 | with_escalate > escalate.flow
+"$PROGRAM" table escalate.flow > out
+expect_equal $(wc -l < out) $((2 + 3 * (1000 * (99 + 1) + 1999 * (99 + 1)) + 4 * 2 * 1000))
+expect_equal "$(grep -c ':drop ' out)" 2000
+
+# Each of 1,000 alternatives is dropped in its turn.
+{ echo 'alternatives {'; steps 1000; echo '}'; } | with_escalate > escalate.flow
+"$PROGRAM" trace escalate.flow $(seq 1000 | sed 's/.*/fail drop/') > out
+expect_equal "$(grep -c ':drop .* start s' out)" 999
+expect_equal "$(tail -n 1 out)" 'The workflow has ended as failed.'
+
+for workflow in 'choices 24' 'branches 16' 'branches 10000'; do
+  $workflow | with_escalate > big.flow
+  expect_too_large 1000000 check big.flow
+done
