@@ -119,6 +119,7 @@ pub proof fn falling_back(
     if step < start {
       prove plan.written_relation(step, middle) == plan.written_relation(step, failed)
     } else if step < middle {
+      // The step has been given up, and the alternative that takes over stands in for it.
       prove plan.written_relation(step, middle) == :alternatives
     } else if step >= end {
       prove plan.written_relation(middle, step) == plan.written_relation(failed, step)
