@@ -24,7 +24,7 @@ A file named `-` is standard input. The exit code is 1 if the workflow is malfor
     step pay_garage irreversible
     step send_letter irreversible retry
 
-- Each step has `undo ACTION` or is `irreversible`. It can fail for good, unless it ends in `retry`, which starts it again until it succeeds. An undo that fails is sent again too. `tries` changes how often, as below.
+- Each step has `undo ACTION` or is `irreversible`. It can fail for good, unless it ends in `retry`, which starts it again until it succeeds. An undo that fails is sent again too. `tries` changes how often, and `escalate` asks a person before the step fails for good, as below.
 - `sequence { … }` runs its members in order, and `parallel { … }` runs them at once. `alternatives { … }` tries them in order until one completes, and unwinds each that fails before it tries the next.
 - A workflow is refused if a step that can fail for good may finish after an irreversible one has succeeded. Mark that step `retry`, or move it earlier.
 - A cancel unwinds the workflow, and waits for any steps in flight. After an irreversible step has succeeded, a cancel is refused. While one is in flight, the cancel is pending and nothing starts until that step answers.
@@ -37,19 +37,36 @@ A file named `-` is standard input. The exit code is 1 if the workflow is malfor
     step letter tries 3 irreversible retry
 
 While a call has tries left, a failure gives `retry NAME`. When its last try fails:
-- A step without `retry` has failed for good. So `tries` doesn't save a workflow from being refused.
+- A step without `retry` or `escalate` has failed for good. So `tries` doesn't save a workflow from being refused.
 - A `retry` step or an undo is handed to a person, by the action `hand over NAME`. It never fails for good.
+- An `escalate` step is handed over too, and only fails for good if the person drops it.
 
 A call that a person has is still in flight, so whatever waited for it goes on waiting, and other branches carry on. The person answers `NAME:done` if they did it by hand, which is its success. Or they answer `NAME:back`, which is a failure after which it has N fresh tries.
 
 - A step that has been given up, after a cancel or a failure elsewhere, is neither retried nor handed over. If a person already has it, it's waited for, and undone if they did it. An undo is never given up.
 - An irreversible step that a person has keeps a cancel pending, and no step is retried or handed over meanwhile. If the cancel is then refused, a step that was held back keeps its count, and gets `start NAME`, or `hand over NAME` if its tries have run out.
 
+## Letting a person drop a step
+
+A step may end in `escalate` in place of `retry`, but not in both. Without `tries`, it has one try. `escalate` and `drop` can still be names.
+
+    alternatives {
+      step book_garage tries 3 undo cancel_garage escalate
+      step book_other undo cancel_other
+    }
+    step transfer irreversible escalate
+
+It's retried and handed over just as a `retry` step with `tries` is. While a person has it, they have a third answer, `NAME:drop`, which means that the step didn't happen, and won't. It has then failed for good, so the next alternative takes over, or the workflow is unwound and ends as `failed`.
+
+- If the step has already been given up, or is keeping a cancel pending, `drop` leads where `back` does.
+- A `retry` step has no `drop`, and nor does any undo action, even that of an `escalate` step.
+- Since it can fail for good, an `escalate` step that may finish after an irreversible one gets the workflow refused. Only `retry` will do there.
+
 ## Reading the table
 
-A row says that in `state`, when `outcome` comes, you make all the calls in `actions` and go to `next`. An outcome is `NAME:ok` or `NAME:fail` for a step or an undo action, `NAME:done` or `NAME:back` while a person has it, or `cancel`. A run ends as `completed`, `failed` or `canceled`. The state counts the tries, so an engine keeps only its number.
+A row says that in `state`, when `outcome` comes, you make all the calls in `actions` and go to `next`. An outcome is `NAME:ok` or `NAME:fail` for a step or an undo action, `NAME:done` or `NAME:back` while a person has it, `NAME:drop` while a person has an `escalate` step, or `cancel`. A run ends as `completed`, `failed` or `canceled`. The state counts the tries, so an engine keeps only its number.
 
-A trace prints the rows that its outcomes take. There, a bare `ok` or `fail` is for the first call in flight that no person has, and a bare `done` or `back` is for the first that a person has, in the order that their steps are written. The last line marks a person's calls, as in `The workflow is waiting for return (with a person), book.`
+A trace prints the rows that its outcomes take. There, a bare `ok` or `fail` is for the first call in flight that no person has, and a bare `done` or `back` is for the first that a person has, in the order that their steps are written. A bare `drop` is for the first `escalate` step that a person has. The last line marks a person's calls, as in `The workflow is waiting for return (with a person), book.`
 
     $ tmp/claimflow trace examples/claim.flow ok reserve_car:ok order_parts:fail release_car:ok ok ok ok
     state  phase           outcome               next       actions
@@ -75,6 +92,8 @@ Each failed try leads to a state of its own, and so does being with a person. In
 | 19 steps in a sequence | 226 | 340 | 673 |
 | 6 parallel steps | 12,736 | 53,248 | 864,265 |
 | 7 parallel steps | 44,300 | 231,692 | 6,108,251 |
+
+`escalate` adds 8 rows to a step in a sequence. With it on every step, 7 parallel steps have 423,968 rows, and 8 are over the limit.
 
 All three commands build the whole table, so `check` takes as long as `trace`. If it would be over the limit, they print nothing on standard output, and exit with 1, however few rows a trace would take:
 
@@ -104,11 +123,11 @@ So a workflow of many thousands of steps, or a limit raised very high, can still
 
 ## What's proved and what's tested
 
-**Proved,** for every workflow that's accepted and every list of outcomes. Most of these are stated in src/guarantees.stet and src/tracing.stet. Except under "Tries", handing a call over counts as starting or sending it, `done` as its success and `back` as a failure.
+**Proved,** for every workflow that's accepted and every list of outcomes. Most of these are stated in src/guarantees.stet and src/tracing.stet. Except under "Tries" and "Drops", handing a call over counts as starting or sending it, `done` as its success, and `back` or `drop` as a failure.
 
 Unwinding:
 - A step that hasn't succeeded is never sent an undo, and nor is an irreversible one.
-- A step succeeds at most once and is undone at most once. It's only started again after a failure, and no more often than its tries allow unless it's marked `retry`. Its undo is only sent again after that has failed.
+- A step succeeds at most once and is undone at most once. It's only started again after a failure, and no more often than its tries allow unless it's marked `retry` or `escalate`. Its undo is only sent again after that has failed.
 - A run that ends as `failed` or `canceled` has undone every step that succeeded, and has no call in flight.
 - When a step's undo is sent, each step after it in a sequence has never started, has failed or has been undone.
 
@@ -119,8 +138,13 @@ Going forward:
 
 Tries:
 - A call with `tries N` is sent to its service at most N times, and at most N more for each time that a person has handed it back.
-- Only a `retry` step or an undo that has `tries` is handed over, and only after N more tries have failed. It isn't sent while a person has it, and is never with two people at once.
-- Where these rules say that a step has failed for good, all of its tries have failed.
+- Only an `escalate` step, or a `retry` step or an undo that has `tries`, is handed over, and only after N more tries have failed. It isn't sent while a person has it, and is never with two people at once.
+- Where these rules say that a step has failed for good, all of its tries have failed. If it's marked `escalate`, it has been dropped.
+
+Drops:
+- A step can be dropped exactly when it's marked `escalate` and a person has it. An undo never can.
+- Until an `escalate` step has been dropped, an alternative to it only starts, and the run only ends as `failed`, if another step has failed for good.
+- A step that has been dropped is never sent, handed over, waited for or undone after that.
 
 Irreversible steps:
 - A workflow is refused exactly when a step without `retry` comes after an irreversible one in a sequence, or is in parallel with one. Alternatives that can never be tried don't count.
@@ -143,14 +167,15 @@ Size (stated in src/transitions.stet and src/main.stet):
 **Where the proofs stop.** They begin at the tree that the parser returns, whose meaning is given in src/nesting.stet, and end at the table in memory. So "in a sequence", "in parallel" and "alternative" mean what the nesting says, and flattening it is proved. Working out a row is proved never to panic. It isn't proved that flattening and building the table finish, and a table within the limit may not fit in memory. None of these rules rests on a check at run time.
 
 **Only tested:**
-- Reading the workflow and the limit on nesting, the warnings, which steps a refusal names, the printed text, and how `trace` reads its outcomes.
+- Reading the workflow, which is what gives an `escalate` step its one try, the limit on nesting, the warnings, which steps a refusal names, the printed text, and how `trace` reads its outcomes.
 - That all three commands use the limit that they're given, so that `check` accepts just what `table` prints, and that each row is printed as one line.
 - That the limit doesn't change a table's state numbers, and that a refusal is quick.
-- That a row says `hand over`, `done` and `back` for just the calls that the proofs count as a person's.
+- That a row says `hand over`, `done`, `back` and `drop` for just the calls that the proofs count as a person's.
 - That a step isn't retried or handed over once a failure elsewhere has given it up, and that states which differ only in forgotten counts are one state.
+- That `drop` leads where `back` does if the step has been given up or is keeping a cancel pending.
 - That a call is made as early as it can be, so that parallel branches really do overlap, and a retry or a hand over comes in the row of its failure.
 - How soon a cancel that isn't refused begins to unwind, and whether a run with both a cancel and a failure ends as `failed` or `canceled`.
 - That a failure gives up no more than it has to, so that an alternative isn't abandoned while one inside it could still take over.
 - That each refused workflow really has a run in which a step can fail for good after an irreversible one.
 
-The tests compare each printed row's phase, outcome and actions, and whether the workflow is refused, with an independent interpreter along every path, for all workflows of three steps and random ones of up to six. With tries, that's all workflows of two steps with up to 2 tries, and random ones of up to four with up to 3. Each of those tables is also built with a limit of just its printed rows, and refused with one fewer. Random workflows of up to 40 steps, with and without tries, are compared along random paths.
+The tests compare each printed row's phase, outcome and actions, and whether the workflow is refused, with an independent interpreter along every path, for all workflows of three steps and random ones of up to six. With tries, that's all workflows of two steps with up to 2 tries, and random ones of up to four with up to 3. With `escalate`, it's all of three steps without `tries`, all of two in which each `escalate` step has 1 or 2 tries and no limit on its undo's, and random ones of up to four. Each of those tables is also built with a limit of just its printed rows, and refused with one fewer. Random workflows of up to 40 steps, with and without tries and `escalate`, are compared along random paths.
