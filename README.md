@@ -123,31 +123,34 @@ So a workflow of many thousands of steps, or a limit raised very high, can still
 
 ## What's proved and what's tested
 
-**Proved,** for every workflow that's accepted and every list of outcomes. Most of these are stated in src/guarantees.stet and src/tracing.stet. Except under "Tries" and "Drops", handing a call over counts as starting or sending it, `done` as its success, and `back` or `drop` as a failure.
+**Proved,** for every workflow that's accepted and every list of outcomes. Most of these are stated in src/guarantees.stet and src/tracing.stet.
+
+A step *fails for good* when its last try fails. But an `escalate` step only does so by being dropped, and a `retry` step never does. Except under "Tries" and "Drops", handing a call to a person counts as starting or sending it, `done` as its success, and `back` or `drop` as a failure.
 
 Unwinding:
 - A step that hasn't succeeded is never sent an undo, and nor is an irreversible one.
-- A step succeeds at most once and is undone at most once. It's only started again after a failure, and no more often than its tries allow unless it's marked `retry` or `escalate`. Its undo is only sent again after that has failed.
+- A step succeeds at most once, and so does its undo. Neither is sent again unless it has failed.
+- A step without `retry` or `escalate` is started no more often than its tries allow.
 - A run that ends as `failed` or `canceled` has undone every step that succeeded, and has no call in flight.
 - When a step's undo is sent, each step after it in a sequence has never started, has failed or has been undone.
 
 Going forward:
-- A step only starts when each step before it in a sequence has succeeded, or an alternative to that step has, and hasn't been sent an undo. None of the steps before it is ever in flight again.
+- A step only starts when each step before it in a sequence, or an alternative to that one, has succeeded and hasn't been sent an undo. Once it has started, those earlier steps are never in flight again.
 - An alternative only starts when each one before it has had a step fail for good, and has been unwound.
-- In a run that ends as `completed`, every member of a sequence or a parallel group on its path has succeeded, and just one member of each group of alternatives. None of those steps was sent an undo, and every other step has never started, has failed or has been undone.
+- A run that ends as `completed` has done one whole path: every member of a sequence or a parallel group, and just one member of a group of alternatives. No step on that path was sent an undo. Every other step has never started, has failed or has been undone.
 
 Tries:
 - A call with `tries N` is sent to its service at most N times, and at most N more for each time that a person has handed it back.
-- Only an `escalate` step, or a `retry` step or an undo that has `tries`, is handed over, and only after N more tries have failed. It isn't sent while a person has it, and is never with two people at once.
-- Where these rules say that a step has failed for good, all of its tries have failed. If it's marked `escalate`, it has been dropped.
+- The only calls that are handed over are `escalate` steps, `retry` steps with `tries`, and undos with `tries`. Each time, all N tries have failed first.
+- A call isn't sent to its service while a person has it, and is never with two people at once.
 
 Drops:
 - A step can be dropped exactly when it's marked `escalate` and a person has it. An undo never can.
-- Until an `escalate` step has been dropped, an alternative to it only starts, and the run only ends as `failed`, if another step has failed for good.
+- An `escalate` step's own failures never start a later alternative, or end the run as `failed`. For that, it has to be dropped, or another step has to fail for good.
 - A step that has been dropped is never sent, handed over, waited for or undone after that.
 
 Irreversible steps:
-- A workflow is refused exactly when a step without `retry` comes after an irreversible one in a sequence, or is in parallel with one. Alternatives that can never be tried don't count.
+- Apart from its size, a workflow is refused exactly when a step without `retry` comes after an irreversible one in a sequence, or is in parallel with one. Alternatives that can never be tried don't count.
 - Once an irreversible step has succeeded, no undo is sent or in flight, only `retry` steps are in flight, and the only ending is `completed`.
 
 Cancels:
@@ -160,16 +163,19 @@ Endings:
 - A run only ends as `failed` if a step with no alternative after it has failed for good, and as `canceled` if a cancel came. After a cancel, it only ends as `completed` if an irreversible step has succeeded.
 
 Size (stated in src/transitions.stet and src/main.stet):
-- A table that's built is whole, and has no more rows than the limit.
-- A workflow is only refused for its size if every whole table of it has more rows than the limit. So raising the limit never reveals a table that would have fit.
+- A table is never cut short, and has no more rows than the limit.
+- A workflow is only refused for its size if the table that claimflow would build has more rows than the limit. That isn't always the smallest table that would do. After an irreversible step, the rows repeat for each mix of alternatives that ran, and the repeats count.
 - `check`, `table` and `trace` only print their answer after building a table.
 
 **Where the proofs stop.** They begin at the tree that the parser returns, whose meaning is given in src/nesting.stet, and end at the table in memory. So "in a sequence", "in parallel" and "alternative" mean what the nesting says, and flattening it is proved. Working out a row is proved never to panic. It isn't proved that flattening and building the table finish, and a table within the limit may not fit in memory. None of these rules rests on a check at run time.
 
+The rules also take each outcome at its word. Your engine has to pass on each answer just once, and only report `fail` for a call that really didn't happen, which a timeout doesn't show.
+
 **Only tested:**
-- Reading the workflow, which is what gives an `escalate` step its one try, the limit on nesting, the warnings, which steps a refusal names, the printed text, and how `trace` reads its outcomes.
+- Reading the workflow, including the limit on nesting and an `escalate` step's default of one try.
+- The printed table and trace, how `trace` reads its outcomes, the warnings, and which steps a refusal names.
 - That all three commands use the limit that they're given, so that `check` accepts just what `table` prints, and that each row is printed as one line.
-- That the limit doesn't change a table's state numbers, and that a refusal is quick.
+- That the limit doesn't change a table's state numbers, and that a refusal is quick. With thousands of steps, one can still take a minute.
 - That a row says `hand over`, `done`, `back` and `drop` for just the calls that the proofs count as a person's.
 - That a step isn't retried or handed over once a failure elsewhere has given it up, and that states which differ only in forgotten counts are one state.
 - That `drop` leads where `back` does if the step has been given up or is keeping a cancel pending.
@@ -178,4 +184,9 @@ Size (stated in src/transitions.stet and src/main.stet):
 - That a failure gives up no more than it has to, so that an alternative isn't abandoned while one inside it could still take over.
 - That each refused workflow really has a run in which a step can fail for good after an irreversible one.
 
-The tests compare each printed row's phase, outcome and actions, and whether the workflow is refused, with an independent interpreter along every path, for all workflows of three steps and random ones of up to six. With tries, that's all workflows of two steps with up to 2 tries, and random ones of up to four with up to 3. With `escalate`, it's all of three steps without `tries`, all of two in which each `escalate` step has 1 or 2 tries and no limit on its undo's, and random ones of up to four. Each of those tables is also built with a limit of just its printed rows, and refused with one fewer. Random workflows of up to 40 steps, with and without tries and `escalate`, are compared along random paths.
+The tests compare each printed row's phase, outcome and actions, and whether the workflow is refused, with an independent interpreter. They follow every path of these workflows:
+- Without `tries` or `escalate`: all of three steps, and random ones of up to six.
+- With `tries`: all of two steps with up to 2 tries, and random ones of up to four steps with up to 3 tries.
+- With `escalate`: all of three steps without `tries`, and random ones of up to four. Also all of two steps in which each `escalate` step has 1 or 2 tries, and its undo has no limit.
+
+Each of those tables is also built with a limit of just its printed rows, and refused with one fewer. Random workflows of up to 40 steps, with and without tries and `escalate`, are compared along random paths.
