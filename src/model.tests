@@ -17,6 +17,7 @@ pub data Call {
   escalates: Bool = false,
   failures: Int = 0,
   is_with_person: Bool = false,
+  is_recalled: Bool = false,  // The person who has it now has been asked to hand it back.
 }
 
 pub type Stage = fresh | running | succeeded | failed | undoing | undone
@@ -58,8 +59,8 @@ pub fn Model.phase(self) -> Str {
   if @task.is_lost() { "failing" } else { "forward" }
 }
 
-// Returns the names of the calls to send, "hand over NAME" for each that goes to a person, and
-// "refuse" if a cancel is refused.
+// Returns the names of the calls to send, "hand over NAME" for each that goes to a person, "recall
+// NAME" for each that a person should hand back, and "refuse" if a cancel is refused.
 pub fn Model.hear(edit self, outcome: Str) -> List<Text> {
   if outcome == "cancel" and not @task.is_lost() { @wants_cancel = true }
   @task.record(outcome)
@@ -70,7 +71,11 @@ pub fn Model.hear(edit self, outcome: Str) -> List<Text> {
     calls.push("refuse")
   }
 
-  if @wants_cancel and @has_irreversible(:running) { return calls }
+  if @wants_cancel and @has_irreversible(:running) {
+    @task.recall_irreversible(edit calls)
+    return calls
+  }
+
   if @wants_cancel { @is_canceled = true }
   if @is_canceled or @task.is_lost() {
     if @task.unwind(edit calls) {
@@ -124,12 +129,30 @@ fn Call.outcomes(self, name: Str) -> List<Text> {
 
 fn Call.hear(edit self, answer: Str) {
   @is_with_person = false
+  @is_recalled = false
   @failures = if answer == "fail" and @limit() is not none { @failures + 1 } else { 0 }
 }
 
 fn Call.make(edit self, name: Str) -> Text {
   @is_with_person = @limit() == @failures
   if @is_with_person { "hand over {name}" } else { name }
+}
+
+// A person is told once that their step isn't wanted.
+fn Step.recall(edit self, edit calls: List<Text>) {
+  if @call.is_with_person and not @call.is_recalled {
+    @call.is_recalled = true
+    calls.push("recall {@name}")
+  }
+}
+
+fn Task.recall_irreversible(edit self, edit calls: List<Text>) {
+  match edit self {
+    :step(step) => if step.is_irreversible { step.recall(edit calls) }
+    :sequence(tasks) | :parallel(tasks) | :alternatives(tasks) => for edit task in tasks {
+      task.recall_irreversible(edit calls)
+    }
+  }
 }
 
 fn Task.is_lost(self) -> Bool {
@@ -173,6 +196,7 @@ fn Task.unwind(edit self, edit calls: List<Text>) -> Bool {
   match edit self {
     :step(step) => {
       step.call.failures = 0  // The step has been given up.
+      step.recall(edit calls)
       if step.stage == :succeeded {
         step.stage = :undoing
         calls.push(step.undo.make("un_{step.name}"))

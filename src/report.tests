@@ -20,20 +20,26 @@ fn printed_rows(compiled: Table) -> Map<Text, List<PrintedRow>> {
   rows
 }
 
+fn is_recall(action: Str) -> Bool { action.starts_with("recall ") }
+
+// Sorts the actions that come after the last recall, since the model has no order for them.
 fn actions_in(cell: Str) -> List<Text> {
   if cell == "-" { return [] }
   actions: List<Text> = cell.split(',').map(action => action.trim())
-  actions.sorted()
+  recalls_end = actions.find_last_where(action => is_recall(action)).map(at => at + 1) else 0
+  actions[..recalls_end] + actions[recalls_end..].sorted()
 }
 
 // Tells the model of an outcome, and returns its calls as a row should word them.
 fn actions_after(edit current: Model, outcome: Str) -> List<Text> {
-  current.hear(outcome).map(call => wording(call, outcome)).sorted()
+  actions = current.hear(outcome).map(call => wording(call, outcome))
+  actions.filter(action => is_recall(action))
+    + actions.filter(action => not is_recall(action)).sorted()
 }
 
 fn wording(call: Str, outcome: Str) -> Text {
   if call == "refuse" { return "refuse cancel" }
-  if call.starts_with("hand over ") { return call }
+  if call.starts_with("hand over ") or is_recall(call) { return call }
   if outcome == "{call}:fail" or outcome == "{call}:back" { return "retry {call}" }
   if call.strip_prefix("un_") is some(step) { "undo {step} with {call}" } else { "start {call}" }
 }
@@ -74,6 +80,33 @@ fn check_late_drops(compiled: Table) {
   }
 }
 
+// This is the harm that a recall prevents, read from the printed rows alone. If a person's work is
+// undone as soon as they've done it, or costs someone their cancel, then they were recalled first.
+fn check_people_are_told(rows: Map<Text, List<PrintedRow>>) {
+  var seen = Set.of([(rows["begin"][0].next, List<Text>())]), at = 0
+  while at < seen.size {
+    (state, recalled) = copy seen.key_at(at)
+    at += 1
+    some(choices) = rows.get(state) else continue
+    for row in choices {
+      (name, answer) = row.outcome.cut(':')
+      if answer == "done"
+          and row.actions.any(
+            action => action == "refuse cancel" or action.starts_with("undo {name} ")
+          ) {
+        expect recalled.has(name)
+      }
+
+      var still_recalled = recalled.filter(other => other != name)
+      for action in row.actions {
+        if action.strip_prefix("recall ") is some(step) { still_recalled.push(step) }
+      }
+
+      seen.put((row.next, still_recalled.sorted()))
+    }
+  }
+}
+
 // Returns whether the workflow was accepted.
 fn compare_with_model(task: Task) -> Bool {
   must_refuse = model.can_fail_after_irreversible(task)
@@ -89,6 +122,8 @@ fn compare_with_model(task: Task) -> Bool {
   check_late_drops(compiled)
 
   rows = printed_rows(compiled)
+  check_people_are_told(rows)
+
   var first = Model { task }
   expect actions_after(edit first, "") == rows["begin"][0].actions
 
