@@ -20,6 +20,8 @@ None.
 14. A call is only handed over after all its tries have failed, and is never sent while a person has it.
 15. An `escalate` step can only be dropped while a person has it, and its own failures alone never start the next alternative. No other call can be dropped.
 16. A step that has been dropped is never sent or handed over again.
+17. A person is never left holding a step that has been given up, or that keeps a cancel pending, without a recall.
+18. A step is only recalled while a person has it, and at most once for each hand over. An undo never is.
 
 In all of these, a call that a person has is in flight, `done` is its success, `back` is a failure and `drop` is a failure for good. An `escalate` step without `tries` has `tries 1`.
 

@@ -62,6 +62,17 @@ It's retried and handed over just as a `retry` step with `tries` is. While a per
 - A `retry` step has no `drop`, and nor does any undo action, even that of an `escalate` step.
 - Since it can fail for good, an `escalate` step that may finish after an irreversible one gets the workflow refused. Only `retry` will do there.
 
+## Recalling a step from a person
+
+When a step that a person has is no longer wanted, the row says `recall NAME`. That asks them to answer `back`, unless they've already done the step.
+
+- A step is recalled in the row that gives it up, whether for a cancel or a failure elsewhere.
+- An irreversible step is recalled in the row in which a cancel becomes pending. Other steps are only recalled if that cancel goes ahead.
+- Nothing else is recalled, and an undo never is. A second cancel recalls nothing more.
+- The person still has the step, with the same answers. If the cancel is then refused, the recall isn't taken back, and `back` retries the step.
+
+Recalls come first among a row's actions, in the order that their steps are written. They add no rows to a table. `recall` can still be a name.
+
 ## Reading the table
 
 A row says that in `state`, when `outcome` comes, you make all the calls in `actions` and go to `next`. An outcome is `NAME:ok` or `NAME:fail` for a step or an undo action, `NAME:done` or `NAME:back` while a person has it, `NAME:drop` while a person has an `escalate` step, or `cancel`. A run ends as `completed`, `failed` or `canceled`. The state counts the tries, so an engine keeps only its number.

@@ -23,7 +23,7 @@ pub fn Counts.get(self, step: Int) -> Size {
   @items.first_where(item => item.step == step)?.failures else 0
 }
 
-// The steps whose counts aren't 0.
+// The steps whose counts aren't 0, in order.
 pub fn Counts.steps(self) -> List<Size> {
   claim every step: Size {
     if @get(step) > 0 { result.has(step) }

@@ -284,7 +284,7 @@ test "a step that was held back is handed over when the cancel is refused" with 
         begin  -               -            1          start pay, start tell
         1      forward         pay:fail     3          hand over pay
         3      forward         tell:fail    9          retry tell
-        9      forward         cancel       19         -
+        9      forward         cancel       19         recall pay
         19     cancel_pending  tell:fail    25         -
         25     cancel_pending  pay:done     16         refuse cancel, hand over tell
         The workflow is waiting for tell (with a person).
@@ -310,7 +310,7 @@ test "a step that a person has is waited for when it's given up" with scenarios 
         begin  -               -             1          start open
         1      forward         open:ok       2          start car, start tries, start tow
         2      forward         car:fail      5          hand over car
-        5      forward         cancel        21         -
+        5      forward         cancel        21         recall car
         21     canceling       tries:fail    50         -
         50     canceling       tow:fail      83         -
         83     canceling       car:done      74         undo car with release
@@ -479,7 +479,7 @@ test "a person can drop an escalate step, and that's listed after done and back"
         4      forward         book:done    completed  -
         4      forward         book:back    1          retry book
         4      forward         book:drop    failed     -
-        4      forward         cancel       6          -
+        4      forward         cancel       6          recall book
         5      canceling       unbook:ok    canceled   -
         5      canceling       unbook:fail  5          retry unbook
         5      canceling       cancel       5          -
@@ -544,7 +544,7 @@ test "a bare drop is for the first escalate step that a person has" with scenari
         1      forward         open:ok       2          start car, start book, start order
         2      forward         car:fail      5          hand over car
         5      forward         book:fail     18         hand over book
-        18     forward         book:drop     48         -
+        18     forward         book:drop     48         recall car
         48     failing         car:done      37         undo car with release
         37     failing         release:ok    60         -
         60     failing         order:ok      88         undo order with return
@@ -578,7 +578,7 @@ test "a step that's dropped after a cancel starts no alternative" with scenarios
           2      forward         quote:ok           4          start book
           4      forward         book:fail          8          retry book
           8      forward         book:fail          13         hand over book
-          13     forward         cancel             17         -
+          13     forward         cancel             17         recall book
           17     canceling       book:drop          12         undo quote with withdraw
           12     canceling       withdraw:ok        7          undo open with close
           7      canceling       close:ok           canceled   -
@@ -604,7 +604,7 @@ test "dropping the step that keeps a cancel pending lets the cancel go ahead" wi
         begin  -               -              1          start open
         1      forward         open:ok        2          start transfer
         2      forward         transfer:fail  4          hand over transfer
-        4      forward         cancel         8          -
+        4      forward         cancel         8          recall transfer
         8      cancel_pending  transfer:drop  6          undo open with close
         6      canceling       close:ok       canceled   -
         The workflow has ended as canceled.
@@ -808,5 +808,14 @@ test "an undo that a person has is never recalled" with scenarios {
 
           """,
       }
+  })
+}
+
+test "recall can be a name" with scenarios {
+  with_tool(() => {
+    expect run_command("trace - fail cancel", input: "step recall undo b escalate").stdout
+      .ends_with("  recall recall\nThe workflow is waiting for recall (with a person).\n")
+    expect run_command("trace - cancel ok", input: "step a undo recall").stdout
+      .ends_with("  undo a with recall\nThe workflow is waiting for recall.\n")
   })
 }

@@ -108,18 +108,19 @@ fn Layout.opening(self) -> Text {
     "-",
     "-",
     @labels[opening.next],
-    actions_text(@compiled.plan, opening.actions, none, @compiled.states[opening.next]),
+    actions_text(@compiled.plan, [], opening.actions, none, @compiled.states[opening.next]),
   )
 }
 
 fn Layout.row(self, state: Size, row: Row) -> Text {
   next = @compiled.states[row.transition.next]
+  recalls = @compiled.states[state].recalls(@compiled.plan, next)
   @line(
     @labels[state],
     @compiled.states[state].phase.name,
     outcome_text(@compiled.plan, @compiled.states[state], row.outcome),
     @labels[row.transition.next],
-    actions_text(@compiled.plan, row.transition.actions, row.outcome, next),
+    actions_text(@compiled.plan, recalls, row.transition.actions, row.outcome, next),
   )
 }
 
@@ -154,8 +155,15 @@ fn failure_word(plan: Plan, state: State, step: Size) -> Str {
 }
 
 // A call that's sent to its service is shown as a retry if its own failure is the cause.
-fn actions_text(plan: Plan, actions: Actions, cause: Outcome?, next: State) -> Text {
+fn actions_text(
+  plan: Plan,
+  recalls: [Size],
+  actions: Actions,
+  cause: Outcome?,
+  next: State,
+) -> Text {
   var parts = List<Text>()
+  for step in recalls { parts.push("recall {step_name(plan, step)}") }
   if actions.refuses_cancel { parts.push("refuse cancel") }
   for step in actions.undos {
     parts.push(

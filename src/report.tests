@@ -336,8 +336,9 @@ fn mended(task: Task) -> Task {
 fn compare_one_run(edit rng: random.Rng, task: Task, plan: Plan) {
   odds_of_trouble = 2 + rng.below(20)
   var current = Model { task }, move = machine.begin(plan), cause: Outcome? = none, word: Text = ""
+  var recalls = List<Size>()
   loop {
-    expect actions_in(actions_text(plan, move.actions, cause, move.next))
+    expect actions_in(actions_text(plan, recalls, move.actions, cause, move.next))
       == actions_after(edit current, word)
     expect move.next.ending().map(ending => "{ending.name}") == current.ending
 
@@ -362,7 +363,9 @@ fn compare_one_run(edit rng: random.Rng, task: Task, plan: Plan) {
 
     word = outcome_text(plan, move.next, outcome)
     cause = outcome
-    move = machine.advance(plan, move.next, outcome)
+    state = copy move.next
+    move = machine.advance(plan, state, outcome)
+    recalls = state.recalls(plan, move.next)
   }
 }
 
