@@ -136,7 +136,7 @@ So a workflow of many thousands of steps, or a limit raised very high, can still
 
 **Proved,** for every workflow that's accepted and every list of outcomes. Most of these are stated in src/guarantees.stet and src/tracing.stet.
 
-A step *fails for good* when its last try fails. But an `escalate` step only does so by being dropped, and a `retry` step never does. Except under "Tries" and "Drops", handing a call to a person counts as starting or sending it, `done` as its success, and `back` or `drop` as a failure.
+A step *fails for good* when its last try fails. But an `escalate` step only does so by being dropped, and a `retry` step never does. Except under "Tries", "Drops" and "Recalls", handing a call to a person counts as starting or sending it, `done` as its success, and `back` or `drop` as a failure.
 
 Unwinding:
 - A step that hasn't succeeded is never sent an undo, and nor is an irreversible one.
@@ -159,6 +159,11 @@ Drops:
 - A step can be dropped exactly when it's marked `escalate` and a person has it. An undo never can.
 - An `escalate` step's own failures never start a later alternative, or end the run as `failed`. For that, it has to be dropped, or another step has to fail for good.
 - A step that has been dropped is never sent, handed over, waited for or undone after that.
+
+Recalls:
+- A person who has a step that has been given up, or that keeps a cancel pending, has been recalled since they got it.
+- After a cancel that hasn't been refused, each person who has an irreversible step has been recalled.
+- Only those steps are recalled, so an undo never is. A step is recalled while a person has it, and at most once for each hand over.
 
 Irreversible steps:
 - Apart from its size, a workflow is refused exactly when a step without `retry` comes after an irreversible one in a sequence, or is in parallel with one. Alternatives that can never be tried don't count.
@@ -187,7 +192,8 @@ The rules also take each outcome at its word. Your engine has to pass on each an
 - The printed table and trace, how `trace` reads its outcomes, the warnings, and which steps a refusal names.
 - That all three commands use the limit that they're given, so that `check` accepts just what `table` prints, and that each row is printed as one line.
 - That the limit doesn't change a table's state numbers, and that a refusal is quick. With thousands of steps, one can still take a minute.
-- That a row says `hand over`, `done`, `back` and `drop` for just the calls that the proofs count as a person's.
+- That a row says `hand over`, `done`, `back` and `drop` for just the calls that the proofs count as a person's, and `recall` for just the steps that they count as recalled, first and in order.
+- That a cancel or a failure gives up a person's undoable step as soon as it should. The proofs of recalls take the table's word for which steps have been given up.
 - That a step isn't retried or handed over once a failure elsewhere has given it up, and that states which differ only in forgotten counts are one state.
 - That `drop` leads where `back` does if the step has been given up or is keeping a cancel pending.
 - That a call is made as early as it can be, so that parallel branches really do overlap, and a retry or a hand over comes in the row of its failure.
@@ -200,4 +206,4 @@ The tests compare each printed row's phase, outcome and actions, and whether the
 - With `tries`: all of two steps with up to 2 tries, and random ones of up to four steps with up to 3 tries.
 - With `escalate`: all of three steps without `tries`, and random ones of up to four. Also all of two steps in which each `escalate` step has 1 or 2 tries, and its undo has no limit.
 
-Each of those tables is also built with a limit of just its printed rows, and refused with one fewer. Random workflows of up to 40 steps, with and without tries and `escalate`, are compared along random paths.
+Each of those tables is also built with a limit of just its printed rows, and refused with one fewer. In each, a person whose `done` is undone at once, or gets a cancel refused, has to have been recalled. Random workflows of up to 40 steps, with and without tries and `escalate`, are compared along random paths.

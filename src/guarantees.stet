@@ -257,3 +257,48 @@ pub proof fn a_drop_is_final(run: Trace, step: Size) {
     tally(run.compiled, run.rows, Call { step }),
   )
 }
+
+// A person who has a step that has been given up, or keeps a cancel pending, has been told so since
+// they got it.
+pub proof fn unwanted_steps_are_recalled(run: Trace, step: Size) {
+  spec plan = run.compiled.plan
+  spec state = run.compiled.states[run.state]
+
+  require step < plan.entries.size, tally(run.compiled, run.rows, Call { step }).with_people() == 1
+  require state.statuses[step] == :draining
+    or (state.phase == :cancel_pending and plan.entries[step].step.undo is none)
+
+  claim recalls_since_start(run.compiled, run.rows, step) == 1
+
+  prove tally_adds_up(plan, state, Call { step }, tally(run.compiled, run.rows, Call { step }))
+}
+
+// This is the harm of paying a canceled claim unawares. After a cancel that hasn't been refused, a
+// person who could still do an irreversible step has been told not to.
+pub proof fn nobody_pays_unawares(run: Trace, step: Size) {
+  spec plan = run.compiled.plan
+
+  require step < plan.entries.size, plan.entries[step].step.undo is none
+  require cancels(run.rows) > 0, refusals(run.rows) == 0
+  require tally(run.compiled, run.rows, Call { step }).with_people() == 1
+
+  claim recalls_since_start(run.compiled, run.rows, step) == 1
+
+  prove tally_adds_up(
+    plan,
+    run.compiled.states[run.state],
+    Call { step },
+    tally(run.compiled, run.rows, Call { step }),
+  )
+}
+
+// A step is only recalled while a person has it, and not its undo, and once for each hand over.
+pub proof fn only_a_person_is_recalled(run: Trace, step: Size) {
+  require step < run.compiled.plan.entries.size
+
+  spec seen = tally(run.compiled, run.rows, Call { step })
+  claim if is_recalled_last(run.compiled, run.rows, step) { seen.with_people() == 1 }
+  claim recalls_since_start(run.compiled, run.rows, step) <= 1
+
+  prove tally_adds_up(run.compiled.plan, run.compiled.states[run.state], Call { step }, seen)
+}

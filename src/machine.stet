@@ -139,11 +139,19 @@ pub fn State.is_with_person(self, plan: Plan, step: Size) -> Bool {
 // The steps to recall on going from this state to the next, in the order that they're written. Like
 // a hand over, a recall can be read from the states, so a table needs no room for it in every row.
 pub fn State.recalls(self, plan: Plan, next: State) -> List<Size> {
+  claim every step: Size {
+    result.has(step) == rules.is_recalled(plan, self, next, step)
+  }
+
+  claim plans.is_rising(result)
+
   next.counts.steps().filter(step => next.is_unwanted(plan, step) and not @is_unwanted(plan, step))
 }
 
 // A person has the step, and it has been given up or is keeping a cancel pending.
 fn State.is_unwanted(self, plan: Plan, step: Size) -> Bool {
+  claim result == rules.is_unwanted(plan, self, step)
+
   @is_with_person(plan, step) and match @statuses[step] {
     :draining => true
     :running => @phase == :cancel_pending and plan.entries[step].step.is_irreversible()

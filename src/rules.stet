@@ -127,6 +127,19 @@ pub spec fn is_with_person(plan: Plan, state: State, step: Int) -> Bool {
   }
 }
 
+// A person has the step itself, and it has been given up or is keeping a cancel pending.
+pub spec fn is_unwanted(plan: Plan, state: State, step: Int) -> Bool {
+  standing(state, step) == :running
+    and is_with_person(plan, state, step)
+    and (state.statuses[step] == :draining
+      or (state.phase == :cancel_pending and plan.entries[step].step.undo is none))
+}
+
+// Whether a row from the one state to the other recalls the step.
+pub spec fn is_recalled(plan: Plan, state: State, next: State, step: Int) -> Bool {
+  is_unwanted(plan, next, step) and not is_unwanted(plan, state, step)
+}
+
 // A failure adds to a limited call's count. Any other answer clears it, and so does `back`.
 pub spec fn count_after(plan: Plan, state: State, outcome: Outcome, step: Int) -> Int {
   require 0 <= step < plan.entries.size

@@ -1,6 +1,6 @@
 // Follows a list of outcomes through a table. The spec's rules are stated here and in
 // guarantees.stet, for every run, by counting the calls that were sent and the answers that came.
-part guarantees, tallies, proofs/runs, proofs/tries
+part guarantees, tallies, proofs/recalls, proofs/runs, proofs/tries
 
 import ./consistency { may_succeed }
 import ./machine { Actions, Outcome, Phase, State }
@@ -33,6 +33,7 @@ pub type Trace {
   claim gives_one_turn(@compiled.plan, @rows, @compiled.states[@state])
   claim @state == (@rows.last()?.transition.next else @compiled.opening.next)
   claim tallies_add_up(@compiled, @rows, @compiled.states[@state])
+  claim recalls_add_up(@compiled, @rows, @compiled.states[@state])
 
   // A step that hasn't succeeded is never sent an undo.
   claim every step in 0..@compiled.plan.entries.size {
@@ -84,6 +85,7 @@ pub fn Trace.follow(edit self, outcome: Outcome) -> Bool {
   proof undoing_in_reverse(self, row)
   proof going_on_in_order(@compiled, @rows, @state, row)
   proof tallying(self, row)
+  proof recalling(self, row)
   proof giving_one_turn(self, row)
   proof sparing_the_path(self, row)
   proof explaining_the_phase(self, row)
@@ -175,6 +177,40 @@ pub spec fn has_failed_beside(plan: Plan, rows: [Row], earlier: Size, later: Siz
       and plan.written_relation(failed, later) == :alternatives
       and (failed == earlier or plan.written_relation(failed, earlier) != :alternatives)
   }
+}
+
+// A step is recalled once when it comes to be unwanted. If it's wanted again while that person
+// still has it, the cancel has been refused, and nothing can make it unwanted after that.
+pub spec fn recalls_add_up(compiled: Table, rows: [Row], state: State) -> Bool {
+  opaque
+
+  every step in 0..compiled.plan.entries.size {
+    recalls_fit(compiled.plan, state, step, recalls_since_start(compiled, rows, step))
+  }
+}
+
+pub spec fn recalls_fit(plan: Plan, state: State, step: Size, recalls: Int) -> Bool {
+  if rules.is_unwanted(plan, state, step) { return recalls == 1 }
+  recalls == 0
+    or (recalls == 1 and (state.phase == :committed or rules.standing(state, step) != :running))
+}
+
+// How often the step has been recalled since it was last sent or handed over.
+pub spec fn recalls_since_start(compiled: Table, rows: [Row], step: Size) -> Int {
+  some(row) = rows.last() else return 0
+  earlier = recalls_since_start(compiled, rows[..rows.size - 1], step)
+  (if row.transition.actions.starts.has(step) { 0 } else { earlier })
+    + Int(is_recalled_last(compiled, rows, step))
+}
+
+// Whether the last of the rows recalls the step.
+pub spec fn is_recalled_last(compiled: Table, rows: [Row], step: Size) -> Bool {
+  rows.last() is some(row)
+    and compiled.states.get(
+      rows[..rows.size - 1].last()?.transition.next else compiled.opening.next
+    ) is some(state)
+    and compiled.states.get(row.transition.next) is some(next)
+    and rules.is_recalled(compiled.plan, state, next, step)
 }
 
 pub spec fn latest_calls(compiled: Table, rows: [Row]) -> Actions {
