@@ -27,7 +27,7 @@ In all of these, a call that a person has is in flight, `done` is its success, `
 
 ## Other rules
 - An alternative is a fallback. They're tried in order, and one that fails is unwound before the next starts. Nothing chooses a branch by a claim's data.
-- A cancel is for the whole workflow, and can come in any state. A step in flight isn't interrupted. It's waited for, and undone if it succeeds.
+- A cancel is for the whole workflow, and can come in any state but an ending. A step in flight isn't interrupted. It's waited for, and undone if it succeeds.
 - Every step that isn't marked `retry` can fail for good, however many tries it has. An `escalate` step only does so by being dropped, but that's enough for rule 4 to refuse it after an irreversible step, or in parallel with one. A `retry` step or an undo never does.
 - An irreversible step that failed doesn't count as having happened. So "pay by transfer, or else by check" is accepted.
 - An alternative doesn't excuse a step that can fail for good after an irreversible one. That workflow is refused.

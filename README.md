@@ -75,7 +75,9 @@ Recalls come first among a row's actions, in the order that their steps are writ
 
 ## Reading the table
 
-A row says that in `state`, when `outcome` comes, you make all the calls in `actions` and go to `next`. An outcome is `NAME:ok` or `NAME:fail` for a step or an undo action, `NAME:done` or `NAME:back` while a person has it, `NAME:drop` while a person has an `escalate` step, or `cancel`. A run ends as `completed`, `failed` or `canceled`. The state counts the tries, so an engine keeps only its number.
+A row says that in `state`, when `outcome` comes, you make all the calls in `actions` and go to `next`. An outcome is `NAME:ok` or `NAME:fail` for a step or an undo action, `NAME:done` or `NAME:back` while a person has it, `NAME:drop` while a person has an `escalate` step, or `cancel`. A run ends as `completed`, `failed` or `canceled`, and then takes no outcome, not even a cancel.
+
+The state counts the tries, so for each claim an engine keeps only a state's number and which table it's in. **A claim has to finish on the table that it began with.** Editing a workflow changes what its numbers mean, so in the new table the same number could undo a step that never happened, and leave one that did. Keep the old table until its last claim has ended.
 
 A trace prints the rows that its outcomes take. There, a bare `ok` or `fail` is for the first call in flight that no person has, and a bare `done` or `back` is for the first that a person has, in the order that their steps are written. A bare `drop` is for the first `escalate` step that a person has. The last line marks a person's calls, as in `The workflow is waiting for return (with a person), book.`
 
@@ -185,7 +187,7 @@ Size (stated in src/transitions.stet and src/main.stet):
 
 **Where the proofs stop.** They begin at the tree that the parser returns, whose meaning is given in src/nesting.stet, and end at the table in memory. So "in a sequence", "in parallel" and "alternative" mean what the nesting says, and flattening it is proved. Working out a row is proved never to panic. It isn't proved that flattening and building the table finish, and a table within the limit may not fit in memory. None of these rules rests on a check at run time.
 
-The rules also take each outcome at its word. Your engine has to pass on each answer just once, and only report `fail` for a call that really didn't happen, which a timeout doesn't show.
+The rules also take each outcome at its word. Your engine has to keep each claim on the table that it began with, pass on each answer just once, and only report `fail` for a call that really didn't happen, which a timeout doesn't show.
 
 **Only tested:**
 - Reading the workflow, including the limit on nesting and an `escalate` step's default of one try.
