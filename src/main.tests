@@ -819,3 +819,16 @@ test "recall can be a name" with scenarios {
       .ends_with("  undo a with recall\nThe workflow is waiting for recall.\n")
   })
 }
+
+test "a forgotten undo name doesn't swallow escalate" with scenarios {
+  with_tool(() => {
+    flow = """
+      alternatives \{
+        step garage tries 2 undo escalate
+        step other undo un_other
+      }
+      """
+    expect run_command("check -", input: flow)
+      == rejected("-:2:28: expected a name, but an undo can't be named escalate")
+  })
+}
