@@ -102,6 +102,17 @@ test "a workflow is read as it was written" (seed: u64) {
   expect parse(author.text) == written
 }
 
+// Otherwise the word after the gap would be taken for the name, and lose its own meaning.
+test "leaving out any one name is a mistake" (seed: u64) {
+  var author = Author { rng: random.new(seed) }
+  _ = author.members(2)
+  for name in author.text.words() {
+    if not name.starts_with("step.") and not name.starts_with("retry-") { continue }
+    (before, some(after)) = author.text.cut_text(name) else panic("the name is in the text")
+    expect mistake_in(before + after) != "none"
+  }
+}
+
 // Whitespace that isn't a space or a tab moves to a new line.
 fn ends_a_line(c: Char) -> Bool {
   c.is_space() and c != '\t' and unicode.category(c).label != "Zs"
