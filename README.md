@@ -48,7 +48,7 @@ A call that a person has is still in flight, so whatever waited for it goes on w
 
 ## Letting a person drop a step
 
-A step may end in `escalate` in place of `retry`, but not in both. Without `tries`, it has one try. `escalate` and `drop` can still be names.
+A step may end in `escalate` in place of `retry`, but not in both. Without `tries`, it has one try. `escalate` and `drop` can still be names, except that an undo named `escalate` is a mistake, since its real name has probably been left out.
 
     alternatives {
       step book_garage tries 3 undo cancel_garage escalate

@@ -88,7 +88,7 @@ fn Parser.step(edit self, line: Int) -> Step {
   var tries = @tries()
   undo_offset = if tries is none { after_name } else { @input.offset() }
   undo: Text? = match @word().1 {
-    "undo" => @new_name()
+    "undo" => @undo_name()
     "irreversible" => none
     else => fail @input.error_at(undo_offset, "{name} needs \"undo ACTION\" or \"irreversible\"")
   }
@@ -99,25 +99,30 @@ fn Parser.step(edit self, line: Int) -> Step {
   Step { name, tries, undo, undo_tries, policy, line }
 }
 
+// If the name was forgotten, a step's closing "escalate" would come here, and mustn't pass for it.
+fn Parser.undo_name(edit self) -> Text {
+  @refuse_word("escalate", "expected a name, but an undo can't be named escalate")
+  @new_name()
+}
+
 // No name can come here, so "escalate" needn't be a keyword.
 fn Parser.policy(edit self) -> Policy {
+  both = "a step can't have both retry and escalate"
   if @input.eat_keyword("retry", name_bytes) {
-    @refuse_second_policy("escalate")
+    @refuse_word("escalate", both)
     :retry
   } else if @input.eat_keyword("escalate", name_bytes) {
-    @refuse_second_policy("retry")
+    @refuse_word("retry", both)
     :escalate
   } else {
     :plain
   }
 }
 
-fn Parser.refuse_second_policy(edit self, word: Str) {
+fn Parser.refuse_word(edit self, word: Str, message: Str) {
   _ = @input.skip_to_token()
   start = @input.offset()
-  if @input.eat_keyword(word, name_bytes) {
-    fail @input.error_at(start, "a step can't have both retry and escalate")
-  }
+  if @input.eat_keyword(word, name_bytes) { fail @input.error_at(start, message) }
 }
 
 // This only comes after a name, where no other name can, so "tries" needn't be a keyword.

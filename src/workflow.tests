@@ -31,10 +31,14 @@ test "a step may end in escalate, and then has one try unless it's given more" {
     == [:step(Step { ..step, tries: 3, undo_tries: 2 })]
 }
 
-test "escalate and drop can be names" {
+test "escalate and drop can be a step's name" {
   name = each("escalate", "drop")
+  expect parse("step {name} undo b") == [:step(Step { name, undo: "b", policy: :plain, line: 1 })]
+}
+
+test "an undo can be named drop, or begin with escalate" {
+  name = each("drop", "escalated", "escalate.v2", "escalate-1", "escalate_it")
   step = Step { name: "a", undo: "b", policy: :plain, line: 1 }
-  expect parse("step {name} undo b") == [:step(Step { ..step, name })]
   expect parse("step a undo {name}") == [:step(Step { ..step, undo: name })]
   expect parse("step a undo {name} retry") == [:step(Step { ..step, undo: name, policy: :retry })]
   expect parse("step a undo {name} escalate")
@@ -162,6 +166,9 @@ test mistake_in {
   "step a undo b escalate tries 2"           => "1:24 expected step, sequence, parallel or alternatives"
   "step a undo b escalated"                  => "1:15 expected step, sequence, parallel or alternatives"
   "step a escalate"                          => "1:7 a needs \"undo ACTION\" or \"irreversible\""
+  "step a undo escalate"                     => "1:13 expected a name, but an undo can't be named escalate"
+  "step a undo # note\n  escalate retry"     => "2:3 expected a name, but an undo can't be named escalate"
+  "step a undo escalate escalate"            => "1:13 expected a name, but an undo can't be named escalate"
   "parallel \{ }"                            => "1:1 a group needs at least one step"
   "parallel \{ step a undo b\n"              => "1:1 this group is never closed"
   "step a undo b\rstep c irreversible"       => "1:14 a line has to end with LF or CR LF"
