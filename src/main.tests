@@ -832,3 +832,26 @@ test "a forgotten undo name doesn't swallow escalate" with scenarios {
       == rejected("-:2:28: expected a name, but an undo can't be named escalate")
   })
 }
+
+test "a retry step whose tries are its undo's is retried for ever, with a warning" with scenarios {
+  with_tool(() => {
+    flow = """
+      step open undo close
+      step order undo return tries 3 retry
+      """
+    expect run_command("trace - ok fail fail fail fail", input: flow) == CommandResult {
+      stdout: """
+        state  phase           outcome      next       actions
+        begin  -               -            1          start open
+        1      forward         open:ok      2          start order
+        2      forward         order:fail   2          retry order
+        2      forward         order:fail   2          retry order
+        2      forward         order:fail   2          retry order
+        2      forward         order:fail   2          retry order
+        The workflow is waiting for order.
+
+        """,
+      stderr: "-:2: warning: the tries are for return, and not for order\n",
+    }
+  })
+}
