@@ -44,6 +44,7 @@ In all of these, a call that a person has is in flight, `done` is its success, `
 - A line ends with LF or CR LF. Any other line break, such as a lone CR, a form feed or U+2028, is a mistake, even in a comment.
 - Nesting is limited to 1,000 levels, and the top level is the first. So a step can be inside 999 groups, and one inside 1,000 is a mistake.
 - An alternative after one that can't fail gets a warning. It's left out of the table, and isn't a reason to refuse the workflow.
+- Warnings about misleading `tries` come after those about alternatives, in the order written, and a step that can never run gets one too. Each gives the line of the word `step`. No warning changes the exit code.
 - A mistake in the file, or a step that can fail for good after an irreversible one, is reported without any mention of size. Warnings come before a refusal.
 - The limit never changes a table that's within it, or its state numbers.
 - `--max-rows` is read as a signed 64-bit number, so 2^63 or more is a wrong command line. No table could come near that.

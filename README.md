@@ -36,6 +36,10 @@ A file named `-` is standard input. The exit code is 1 if the workflow is malfor
     step order tries 3 undo return tries 2
     step letter tries 3 irreversible retry
 
+In `step order undo return tries 3 retry`, the tries are the undo's, so `order` is retried for ever. To limit the step, write `tries` just after its own name. All three commands warn on standard error about each `retry` or `escalate` step that only has `tries` written on its undo:
+
+    claim.flow:2: warning: the tries are for return, and not for order
+
 While a call has tries left, a failure gives `retry NAME`. When its last try fails:
 - A step without `retry` or `escalate` has failed for good. So `tries` doesn't save a workflow from being refused.
 - A `retry` step or an undo is handed to a person, by the action `hand over NAME`. It never fails for good.

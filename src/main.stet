@@ -35,6 +35,10 @@ fn load(file: cli.FileOrDash, max_rows: RowLimit) -> Table {
 
   plan = plans.flatten(top_level)
   for step in plan.unreachable { io.print_error("{file.text()}:{report.unreachable(step)}") }
+  workflow.each_step(top_level, step => if step.has_misleading_tries() {
+    io.print_error("{file.text()}:{report.misleading_tries(step)}")
+  })
+
   safe = safety.accept(plan) catch refusal {
     lines = refusal.hazards.map(hazard => "{file.text()}:{report.hazard(plan, hazard)}")
     fail Rejected { message: lines.join("\n") }

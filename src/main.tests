@@ -632,7 +632,8 @@ test "an undo can't be dropped, even if its step escalates" with scenarios {
         The workflow is waiting for drop (with a person).
 
         """,
-      stderr: "claimflow: outcome 5, \"drop:drop\", doesn't fit: "
+      stderr: "-:1: warning: the tries are for drop, and not for escalate\n"
+        + "claimflow: outcome 5, \"drop:drop\", doesn't fit: "
         + "the workflow is waiting for drop (with a person)\n",
     }
   })

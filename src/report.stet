@@ -10,6 +10,11 @@ pub fn unreachable(step: Step) -> Text {
   "{step.line}: warning: {step.name} never runs, since an earlier alternative can't fail"
 }
 
+pub fn misleading_tries(step: Step) -> Text {
+  undo = step.undo else panic("an undo's tries only come after its name")
+  "{step.line}: warning: the tries are for {undo}, and not for {step.name}"
+}
+
 pub fn hazard(plan: Plan, found: Hazard) -> Text {
   late = plan.entries[found.fallible].step
   early = plan.entries[found.irreversible].step

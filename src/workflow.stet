@@ -18,6 +18,7 @@ pub type Policy =
 pub data Step {
   name: Text,
   tries: Tries? = none,  // Without this, a retry step has endless tries, and a plain one has one.
+  are_tries_implied: Bool = false,  // An escalate step that's written without tries is given one.
   undo: Text?,  // An irreversible step has none.
   undo_tries: Tries? = none,  // Without this, the undo has endless tries.
   policy: Policy,
@@ -27,6 +28,21 @@ pub data Step {
 pub fn Step.is_irreversible(self) -> Bool { @undo is none }
 
 pub fn Step.can_fail_for_good(self) -> Bool { @policy != :retry }
+
+// In `undo ACTION tries 3 retry`, the tries are the undo's, but could be taken for the step's.
+pub fn Step.has_misleading_tries(self) -> Bool {
+  @policy != :plain and @undo_tries is not none and (@tries is none or @are_tries_implied)
+}
+
+// Visits the steps in the order that they're written, including any that can never run.
+pub fn each_step(nodes: [Node], visit: fn(Step)) {
+  for node in nodes {
+    match node {
+      :step(step) => visit(step)
+      :group(_, members) => each_step(members, visit)
+    }
+  }
+}
 
 // Returns the workflow's top level, which runs as a sequence.
 pub fn parse(text: Str) -> Members {
@@ -95,8 +111,9 @@ fn Parser.step(edit self, line: Int) -> Step {
 
   undo_tries: Tries? = if undo is none { none } else { @tries() }
   policy = @policy()
-  if policy == :escalate and tries is none { tries = 1 }
-  Step { name, tries, undo, undo_tries, policy, line }
+  are_tries_implied = policy == :escalate and tries is none
+  if are_tries_implied { tries = 1 }
+  Step { name, tries, are_tries_implied, undo, undo_tries, policy, line }
 }
 
 // If the name was forgotten, a step's closing "escalate" would come here, and mustn't pass for it.

@@ -24,11 +24,19 @@ test "tries may follow a step's name or its undo's, and can be a name too" {
 }
 
 test "a step may end in escalate, and then has one try unless it's given more" {
-  step = Step { name: "a", tries: 1, undo: "b", policy: :escalate, line: 1 }
+  step = Step {
+    name: "a",
+    tries: 1,
+    are_tries_implied: true,
+    undo: "b",
+    policy: :escalate,
+    line: 1,
+  }
+
   expect parse("step a undo b escalate") == [:step(step)]
   expect parse("step a irreversible escalate") == [:step(Step { ..step, undo: none })]
   expect parse("step a tries 3 undo b tries 2 escalate")
-    == [:step(Step { ..step, tries: 3, undo_tries: 2 })]
+    == [:step(Step { ..step, tries: 3, are_tries_implied: false, undo_tries: 2 })]
 }
 
 test "escalate and drop can be a step's name" {
@@ -42,7 +50,7 @@ test "an undo can be named drop, or begin with escalate" {
   expect parse("step a undo {name}") == [:step(Step { ..step, undo: name })]
   expect parse("step a undo {name} retry") == [:step(Step { ..step, undo: name, policy: :retry })]
   expect parse("step a undo {name} escalate")
-    == [:step(Step { ..step, tries: 1, undo: name, policy: :escalate })]
+    == [:step(Step { ..step, tries: 1, are_tries_implied: true, undo: name, policy: :escalate })]
 }
 
 // Writes a random workflow, with random spacing and comments between its words.
@@ -85,8 +93,8 @@ fn Author.step(edit self) -> Step {
   @write(if undo is some(action) { "undo {action}" } else { "irreversible" })
   undo_tries: Tries? = if undo is none { none } else { @tries() }
   if policy != :plain { @write(policy.name) }
-  if policy == :escalate {
-    return Step { name, tries: tries else 1, undo, undo_tries, policy, line }
+  if policy == :escalate and tries is none {
+    return Step { name, tries: 1, are_tries_implied: true, undo, undo_tries, policy, line }
   }
 
   Step { name, tries, undo, undo_tries, policy, line }
