@@ -37,11 +37,12 @@ expect_equal "$code $(cat err)" '1 deep.flow:1001:1: groups are nested too deepl
 
 # Runs a command on big.flow, and expects a refusal that names the limit $1. The CPU time is capped,
 # so a build that tries for the whole table is stopped before it takes the machine's memory.
+cpu_seconds=20
 expect_too_large() {
   limit=$1
   shift
   code=0
-  (ulimit -t 20; exec "$PROGRAM" "$@") > out 2> err || code=$?
+  (ulimit -t "$cpu_seconds"; exec "$PROGRAM" "$@") > out 2> err || code=$?
   expect_equal "$code $(cat out err)" \
     "1 big.flow: refused: the table would have more than $limit rows (see --max-rows)"
 }
@@ -102,3 +103,16 @@ for workflow in 'choices 24' 'branches 16' 'branches 10000'; do
   $workflow | with_escalate > big.flow
   expect_too_large 1000000 check big.flow
 done
+
+# A refusal stays quick when many steps wait far from what holds them up, or deep inside groups.
+cpu_seconds=10
+group_of() { echo "$1 {"; seq "$2" | sed "s/.*/step $1& undo un_$1&/"; echo '}'; }
+{ choices 24; group_of alternatives 1000; group_of parallel 1000; } > big.flow
+expect_too_large 1000000 check big.flow
+
+{ choices 24; steps 999 | sed 's/^/parallel { /'; seq 999 | sed 's/.*/}/'; } > big.flow
+expect_too_large 1000000 check big.flow
+
+# The same goes for undos. Each of these 100 steps is inside 999 groups of its own.
+{ for step in $(seq 100); do nested 999 | sed "s/s1/s$step/g"; done; choices 24; } > big.flow
+expect_too_large 1000000 check big.flow
