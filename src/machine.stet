@@ -1,4 +1,5 @@
 // What a running workflow does next, given one outcome. The table is a list of these answers.
+import cost
 import ./counts { Counts }
 import ./plans { Plan }
 import ./consistency { chooses_nothing, has_cause, is_consistent, keeps_to_path, revives_nothing }
@@ -362,6 +363,9 @@ fn dispatch(plan: Plan, state: State) -> Move {
   claim rules.undoes_in_reverse(plan, result.actions, result.next)
   claim rules.calls_are_in_flight(result.actions, result.next)
   claim rules.holds_for_cancel(result.actions, result.next) and not result.actions.refuses_cancel
+
+  // This runs for every row, so it only has time for a few looks at each step, however they nest.
+  claim cost.steps() <= 20 * (state.statuses.size + state.counts.size() + 1)
 
   var next = state, starts = List<Size>(), undos = List<Size>()
   for step, status in state.statuses {
