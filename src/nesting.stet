@@ -62,6 +62,19 @@ pub spec fn relation(shape: Shape, start: Int, one: Int, other: Int) -> Kind {
   kind
 }
 
+pub spec data Gate { start: Int = 0, end: Int = 0 }
+
+// The steps of the pair whose later part begins at a step, unless that pair is parallel.
+pub spec fn gate(shape: Shape, start: Int, at: Int) -> Gate {
+  claim if at == start { result == Gate {} }
+
+  :pair(kind, earlier, later) = shape else return Gate {}
+  middle = start + size(earlier)
+  if at < middle { return gate(earlier, start, at) }
+  if at > middle { return gate(later, middle, at) }
+  if kind == :parallel { Gate {} } else { Gate { start, end: middle + size(later) } }
+}
+
 // The steps that run if none of them fails.
 pub spec fn first_choice(shape: Shape, start: Int) -> [Int] {
   match shape {

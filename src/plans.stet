@@ -7,11 +7,13 @@ import ./workflow { Kind, Members, Node, Step }
 
 pub type Plan {
   pub readonly entries: List<Entry>,
+  pub readonly gates: List<Gate>,         // There's one just before each step.
   pub readonly first_choice: List<Size>,  // These steps run if nothing fails.
   pub readonly unreachable: List<Step>,   // These can never run, so they have no entries.
   pub readonly shape: ProofOnly<Shape>,   // This is the nesting that it was made from.
 }
   claim is_flat_form(@entries, @shape, 0, :sequence)
+  claim @gates.size == @entries.size and has_gates(@gates, @shape, 0)
   claim @first_choice == nesting.first_choice(@shape, 0)
 
 pub data Entry {
@@ -24,6 +26,13 @@ pub data Group { kind: Kind, steps: Span }
 
 // When a step fails for good, the alternatives up to its own are given up for the next one.
 pub data Fallback { abandoned: Span, first_choice: List<Size> }
+
+// Where a step begins a later member of a sequence or of alternatives, its gate reaches from the
+// group's start to that member's end. Each step on one side of the gate comes before each on the
+// other. Any other step's gate is empty.
+pub type Gate = Span
+
+const no_gate = Gate { start: 0, end: 0 }
 
 pub data Span { start: Size, end: Size }
 
@@ -81,37 +90,50 @@ pub spec fn has_fallback(fallback: Fallback?, handover: nesting.Handover?) -> Bo
     and flat.first_choice == nesting.first_choice(written.next, written.end)
 }
 
+pub spec fn has_gates(gates: [Gate], shape: Shape, start: Int) -> Bool {
+  opaque
+
+  start >= 0 and gates.size == start + nesting.size(shape) and every at in start..gates.size {
+    gates[at].start == nesting.gate(shape, start, at).start
+      and gates[at].end == nesting.gate(shape, start, at).end
+  }
+}
+
 pub fn flatten(top_level: Members) -> Plan {
   claim result.shape == shape_of(:group(:sequence, top_level))
 
   var draft = Draft {}
-  first_choice = draft.add_all(proof_only(:sequence), top_level)
-  Draft { entries, unreachable } = take draft
+  first_choice = draft.add_all(:sequence, top_level)
+  Draft { entries, gates, unreachable } = take draft
   Plan {
     entries,
+    gates,
     first_choice,
     unreachable,
     shape: proof_only(shape_of_first(:sequence, top_level, top_level.size)),
   }
 }
 
-type Draft { entries: List<Entry> = [], unreachable: List<Step> = [] }
+type Draft { entries: List<Entry> = [], gates: List<Gate> = [], unreachable: List<Step> = [] }
 
 // Each of the `add` methods returns the new steps that run if none of them fails.
 fn Draft.add(edit self, node: Node) -> List<Size> {
-  claim (old @entries).is_prefix_of(@entries)
+  proved require @gates.size == @entries.size
+  claim (old @entries).is_prefix_of(@entries) and (old @gates).is_prefix_of(@gates)
   claim is_flat_form(@entries, shape_of(node), (old @entries).size, none)
+  claim has_gates(@gates, shape_of(node), (old @gates).size)
   claim result == nesting.first_choice(shape_of(node), (old @entries).size)
 
   start = @entries.size
   match node {
     :step(step) => {
       @entries.push(Entry { step })
+      @gates.push(no_gate)
       [start]
     }
     :group(kind, members) => {
       first_choice = match kind {
-        :sequence | :parallel => @add_all(proof_only(kind), members)
+        :sequence | :parallel => @add_all(kind, members)
         :alternatives => @add_alternatives(members)
       }
 
@@ -128,15 +150,18 @@ fn enclose(edit entries: List<Entry>, group: Group) {
   for edit entry in entries[group.steps.start..] { entry.groups.push(group) }
 }
 
-fn Draft.add_all(edit self, kind: ProofOnly<Kind>, members: Members) -> List<Size> {
-  proved require kind != :alternatives
-  spec start = (old @entries).size
-  claim (old @entries).is_prefix_of(@entries)
-  claim is_flat_form(@entries, shape_of_first(kind, members, members.size), start, kind)
-  claim result == nesting.first_choice(shape_of_first(kind, members, members.size), start)
+fn Draft.add_all(edit self, kind: Kind, members: Members) -> List<Size> {
+  proved require kind != :alternatives, @gates.size == @entries.size
+  spec whole = shape_of_first(kind, members, members.size)
+  claim (old @entries).is_prefix_of(@entries) and (old @gates).is_prefix_of(@gates)
+  claim is_flat_form(@entries, whole, (old @entries).size, kind)
+  claim has_gates(@gates, whole, (old @gates).size)
+  claim result == nesting.first_choice(whole, (old @entries).size)
 
+  start = @entries.size
   var first_choice = List<Size>()
   for at, member in members {
+    invariant if at > 0 { has_gates(@gates, shape_of_first(kind, members, at), start) }
     invariant if at == 0 { @entries.size == start and first_choice.size == 0 }
     invariant if at > 0 {
       is_flat_form(@entries, shape_of_first(kind, members, at), start, kind)
@@ -146,16 +171,20 @@ fn Draft.add_all(edit self, kind: ProofOnly<Kind>, members: Members) -> List<Siz
       first_choice == nesting.first_choice(shape_of_first(kind, members, at), start)
     }
 
+    middle = @entries.size
     first_choice.append(@add(member))
+    if kind == :sequence and at > 0 { @gates[middle] = Gate { start, end: @entries.size } }
   }
 
   first_choice
 }
 
 fn Draft.add_alternatives(edit self, members: Members) -> List<Size> {
+  proved require @gates.size == @entries.size
   spec whole = shape_of_first(:alternatives, members, members.size)
-  claim (old @entries).is_prefix_of(@entries)
+  claim (old @entries).is_prefix_of(@entries) and (old @gates).is_prefix_of(@gates)
   claim is_flat_form(@entries, whole, (old @entries).size, :alternatives)
+  claim has_gates(@gates, whole, (old @gates).size)
   claim result == nesting.first_choice(whole, (old @entries).size)
 
   start = @entries.size
@@ -177,6 +206,7 @@ fn Draft.add_alternatives(edit self, members: Members) -> List<Size> {
     fallback = Fallback { abandoned, first_choice: @add(members[at]) }
     cover(edit @entries, latest, fallback)
     latest = abandoned.end
+    @gates[latest] = Gate { start, end: @entries.size }
   }
 
   first_choice
@@ -196,7 +226,7 @@ fn cover(edit entries: List<Entry>, latest: Size, fallback: Fallback) {
 fn Entry.fails_outward(self) -> Bool { @step.can_fail_for_good() and @fallback is none }
 
 fn Draft.leave_out(edit self, node: Node) {
-  claim @entries == old @entries
+  claim @entries == old @entries and @gates == old @gates
 
   match node {
     :step(step) => @unreachable.push(step)

@@ -13,6 +13,12 @@ test "only the first of each set of alternatives is a first choice" {
   expect plan_of("a alt( par( b alt( c d ) ) e ) f").first_choice == [0, 1, 2, 5]
 }
 
+test "a gate comes before each later member of a sequence or of alternatives" {
+  expect plan_of("a par( seq( b c ) alt( d par( e f ) ) ) g").gates
+      .map(gate => (gate.start, gate.end))
+    == [(0, 0), (0, 6), (1, 3), (0, 0), (3, 6), (0, 0), (0, 7)]
+}
+
 fn falls_back(start: Size, end: Size, take first_choice: List<Size>) -> Fallback? {
   Fallback { abandoned: Span { start, end }, first_choice }
 }

@@ -32,6 +32,43 @@ pub proof fn groups_nest(shape: Shape, start: Int, first: Int, second: Int, thir
   }
 }
 
+// No step on one side of a gate is parallel with one on the other.
+pub proof fn gate_orders_its_sides(shape: Shape, start: Int, at: Int) {
+  require start <= at < start + size(shape)
+
+  spec span = gate(shape, start, at)
+  claim span == Gate {} or start <= span.start < at < span.end <= start + size(shape)
+  claim every one in span.start..at {
+    every other in at..span.end { relation(shape, start, one, other) != :parallel }
+  }
+
+  if shape is :pair(_, earlier, later) {
+    middle = start + size(earlier)
+    if at < middle { gate_orders_its_sides(earlier, start, at) }
+    if at > middle { gate_orders_its_sides(later, middle, at) }
+  }
+}
+
+// Two steps that aren't parallel are on the two sides of a gate.
+pub proof fn order_has_a_gate(shape: Shape, start: Int, one: Int, other: Int) {
+  require start <= one < other < start + size(shape)
+
+  claim relation(shape, start, one, other) == :parallel or any at in one + 1..other + 1 {
+    gate(shape, start, at).start <= one and other < gate(shape, start, at).end
+  }
+
+  if shape is :pair(kind, earlier, later) {
+    middle = start + size(earlier)
+    if other < middle {
+      order_has_a_gate(earlier, start, one, other)
+    } else if one >= middle {
+      order_has_a_gate(later, middle, one, other)
+    } else {
+      prove kind == :parallel or gate(shape, start, middle).start == start
+    }
+  }
+}
+
 // The first choice is in order, and has just those steps that aren't in a later alternative.
 pub proof fn first_choice_is_one_path(shape: Shape, start: Int) {
   spec chosen = first_choice(shape, start)
