@@ -367,82 +367,119 @@ fn dispatch(plan: Plan, state: State) -> Move {
   // This runs for every row, so it only has time for a few looks at each step, however they nest.
   claim cost.steps() <= 20 * (state.statuses.size + state.counts.size() + 1)
 
-  var next = state, starts = List<Size>(), undos = List<Size>()
-  for step, status in state.statuses {
-    // Each call is decided from the state on entry, so the order of the loop doesn't matter.
-    invariant every other in 0..state.statuses.size {
-      next.statuses[other]
-        == if other < step {
-          consistency.dispatched(plan, state, other)
-        } else {
-          state.statuses[other]
-        }
-    }
-
-    if status == :due and can_start(plan, state, step) {
-      next.statuses[step] = :running
-      starts.push(step)
-    } else if status == :owed and can_undo(plan, state, step) {
-      next.statuses[step] = :undoing
-      undos.push(step)
-    }
-  }
-
+  starts = ready_to_start(plan, state)
+  undos = ready_to_undo(plan, state)
+  var next = state
+  next.mark(starts, :running)
+  next.mark(undos, :undoing)
   proof consistency.dispatching(plan, state, next)
   Move { actions: Actions { starts, undos }, next }
 }
 
-// This also makes an alternative wait until the one before it has been unwound.
-fn can_start(plan: Plan, state: State, step: Size) -> Bool {
-  proved require step < state.statuses.size == plan.entries.size
-  claim result == (state.phase != :cancel_pending and consistency.is_next(plan, state, step))
+fn State.mark(edit self, steps: [Size], status: Status) {
+  proved require every step in steps { step < @statuses.size }
+  claim @statuses.size == (old @statuses).size
+  claim every step in 0..@statuses.size {
+    @statuses[step] == if steps.has(step) { status } else { (old @statuses)[step] }
+  }
+
   claim never panics
 
-  if state.phase == :cancel_pending { return false }
-
-  // Going outward by groups skips the other branches of a parallel one, however many there are.
-  proof plans.groups_give_relations(plan, step)
-  groups = plan.entries[step].groups
-  var end = step
-  for at, group in groups {
-    invariant end <= step and every earlier in 0..step {
-      (earlier >= end) == any inner in groups[..at] { inner.steps.has(earlier) }
-    }
-
-    // Nothing in the groups so far holds the step up.
-    invariant every earlier in end..step {
-      is_settled(state.statuses[earlier]) or plan.written_relation(earlier, step) == :parallel
-    }
-
-    if group.kind != :parallel and not are_settled(state, group.steps.start, end) { return false }
-    end = min(end, group.steps.start)
-  }
-
-  are_settled(state, 0, end)
+  for step in steps { @statuses[step] = status }
 }
 
-// What holds a step up is usually just before it, so searching backward keeps this quick.
-fn are_settled(state: State, start: Size, end: Size) -> Bool {
-  for step in reverse start..end {
-    if not is_settled(state.statuses[step]) { return false }
+// A step waits while a gate has it on one side and an unsettled step on the other. That also makes
+// an alternative wait until the one before it has been unwound.
+fn ready_to_start(plan: Plan, state: State) -> List<Size> {
+  proved require is_consistent(plan, state)
+  claim every step in result { step < state.statuses.size }
+  claim every step in 0..state.statuses.size {
+    result.count(each => each == step)
+      == Int(state.statuses[step] == :due and consistency.dispatched(plan, state, step) == :running)
   }
 
-  true
-}
-
-fn can_undo(plan: Plan, state: State, step: Size) -> Bool {
-  proved require step < state.statuses.size == plan.entries.size
-  claim result == consistency.is_last(plan, state, step)
+  claim result.size <= state.statuses.size and cost.steps() <= 6 * (state.statuses.size + 1)
   claim never panics
 
-  for later in step + 1..state.statuses.size {
-    if state.statuses[later] is not :idle | :due and plan.relation(step, later) != :parallel {
-      return false
+  if state.phase is not :forward | :committed { return [] }
+  first = state.statuses.find_where(status => not is_settled(status)) else return []
+  var ready = List<Size>(), last_unsettled = -1, held_until = 0
+  for step in first..state.statuses.size {
+    invariant -1 <= last_unsettled < step
+    invariant if last_unsettled >= 0 { not is_settled(state.statuses[last_unsettled]) }
+    invariant every other in last_unsettled + 1..step { is_settled(state.statuses[other]) }
+    invariant every at in 0..step {
+      if consistency.holds_starts(plan, state, at) { plan.gates[at].end <= held_until }
     }
+
+    invariant held_until == 0 or any at in 0..step {
+      consistency.holds_starts(plan, state, at) and plan.gates[at].end == held_until
+    }
+
+    invariant every other in ready { other < step }
+    invariant every other in 0..step {
+      ready.count(each => each == other)
+        == Int(state.statuses[other] == :due and consistency.is_next(plan, state, other))
+    }
+
+    status = state.statuses[step]
+    gate = plan.gates[step]
+    if last_unsettled >= gate.start { held_until = max(held_until, gate.end) }
+    proof consistency.gates_hold_starts(plan, state, step)
+    if step >= held_until and status == :due { ready.push(step) }
+    if not is_settled(status) { last_unsettled = step }
   }
 
-  true
+  ready
 }
+
+// This is the same, but backward. An undo waits for the steps after it to be clear.
+fn ready_to_undo(plan: Plan, state: State) -> List<Size> {
+  proved require is_consistent(plan, state)
+  claim every step in result { step < state.statuses.size }
+  claim every step in 0..state.statuses.size {
+    result.count(each => each == step)
+      == Int(state.statuses[step] == :owed and consistency.is_last(plan, state, step))
+  }
+
+  claim result.size <= state.statuses.size and cost.steps() <= 6 * (state.statuses.size + 1)
+  claim never panics
+
+  size = state.statuses.size
+  first = state.statuses.find(:owed) else return []
+  last = state.statuses.find_last_where(status => not is_clear(status)) else return []
+  var ready = List<Size>(), first_unclear = last, held_from = size
+  for step in reverse first..last + 1 {
+    invariant min(step, last) <= first_unclear <= last
+      and not is_clear(state.statuses[first_unclear])
+    invariant every other in step..first_unclear { is_clear(state.statuses[other]) }
+    invariant every at in step..size {
+      if consistency.holds_undos(plan, state, at) { held_from <= plan.gates[at].start }
+    }
+
+    invariant held_from == size or any at in step..size {
+      consistency.holds_undos(plan, state, at) and plan.gates[at].start == held_from
+    }
+
+    invariant every other in ready { step <= other < size }
+    invariant every other in step..size {
+      ready.count(each => each == other)
+        == Int(state.statuses[other] == :owed and consistency.is_last(plan, state, other))
+    }
+
+    status = state.statuses[step]
+    gate = plan.gates[step]
+    proof consistency.gates_hold_undos(plan, state, step)
+    if step < held_from and status == :owed { ready.push(step) }
+    if not is_clear(status) { first_unclear = step }
+    if first_unclear < gate.end { held_from = min(held_from, gate.start) }
+  }
+
+  ready.reverse()
+  ready
+}
+
+fn is_clear(status: Status) -> Bool { status is :idle | :due }
 
 fn is_settled(status: Status) -> Bool { status is :idle | :completed }
 

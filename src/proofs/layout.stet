@@ -7,15 +7,22 @@ pub proof fn relation_is_symmetric(plan: Plan, one: Int, other: Int) {
   nesting.relation_is_symmetric(plan.shape, 0, one, other)
 }
 
-pub proof fn groups_give_relations(plan: Plan, step: Int) {
-  require 0 <= step < plan.entries.size
+// Whether the gate before the step `at` has the two steps on its two sides.
+pub spec fn Plan.parts(self, at: Int, earlier: Int, later: Int) -> Bool {
+  0 <= at < @gates.size and @gates[at].start <= earlier < at <= later < @gates[at].end
+}
 
-  spec groups = plan.entries[step].groups
-  claim every group in groups { group.steps.has(step) }
-  claim every earlier in 0..step {
-    plan.written_relation(earlier, step) == (innermost(groups, earlier) else :sequence)
+pub proof fn gates_give_order(plan: Plan, earlier: Int, later: Int) {
+  require 0 <= earlier < later < plan.entries.size
+
+  claim (plan.written_relation(earlier, later) != :parallel)
+    == any at in 0..plan.entries.size { plan.parts(at, earlier, later) }
+
+  nesting.order_has_a_gate(plan.shape, 0, earlier, later)
+  prove every at in 0..plan.entries.size {
+    if plan.parts(at, earlier, later) { plan.written_relation(earlier, later) != :parallel }
   } by {
-    relation_is_symmetric(plan, earlier, step)
+    nesting.gate_orders_its_sides(plan.shape, 0, at)
   }
 }
 

@@ -227,6 +227,54 @@ pub spec fn is_last(plan: Plan, state: State, step: Int) -> Bool {
   }
 }
 
+// An unsettled step is before the gate, so none that's after it can start.
+pub spec fn holds_starts(plan: Plan, state: State, at: Int) -> Bool {
+  require 0 <= at < plan.gates.size
+
+  any earlier in plan.gates[at].start..at {
+    state.statuses.get(earlier) is not some(:idle | :completed)
+  }
+}
+
+// A step after the gate has yet to be cleared, so none that's before it can be undone.
+pub spec fn holds_undos(plan: Plan, state: State, at: Int) -> Bool {
+  require 0 <= at < plan.gates.size
+
+  any later in at..min(plan.gates[at].end, state.statuses.size) {
+    state.statuses[later] is not :idle | :due
+  }
+}
+
+pub proof fn gates_hold_starts(plan: Plan, state: State, step: Int) {
+  require 0 <= step < state.statuses.size == plan.entries.size
+
+  claim is_next(plan, state, step) == every at in 0..step + 1 {
+    not holds_starts(plan, state, at) or plan.gates[at].end <= step
+  }
+
+  prove every earlier in 0..step {
+    (plan.written_relation(earlier, step) != :parallel)
+      == any at in 0..plan.entries.size { plan.parts(at, earlier, step) }
+  } by {
+    plans.gates_give_order(plan, earlier, step)
+  }
+}
+
+pub proof fn gates_hold_undos(plan: Plan, state: State, step: Int) {
+  require 0 <= step < state.statuses.size == plan.entries.size
+
+  claim is_last(plan, state, step) == every at in step + 1..plan.gates.size {
+    not holds_undos(plan, state, at) or step < plan.gates[at].start
+  }
+
+  prove every later in step + 1..plan.entries.size {
+    (plan.written_relation(step, later) != :parallel)
+      == any at in 0..plan.entries.size { plan.parts(at, step, later) }
+  } by {
+    plans.gates_give_order(plan, step, later)
+  }
+}
+
 pub proof fn running_step_is_past(plan: Plan, state: State, step: Int) {
   require is_consistent(plan, state),
     0 <= step < plan.entries.size,
