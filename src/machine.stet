@@ -146,7 +146,13 @@ pub fn State.recalls(self, plan: Plan, next: State) -> List<Size> {
 
   claim plans.is_rising(result)
 
-  next.counts.steps().filter(step => next.is_unwanted(plan, step) and not @is_unwanted(plan, step))
+  // The next state is seldom in the cache, so it's only read for a step that could be recalled.
+  @counts.steps().filter(step => {
+    @statuses[step] == :running
+      and @is_with_person(plan, step)
+      and not @is_unwanted(plan, step)
+      and next.is_unwanted(plan, step)
+  })
 }
 
 // A person has the step, and it has been given up or is keeping a cancel pending.

@@ -137,7 +137,10 @@ pub spec fn is_unwanted(plan: Plan, state: State, step: Int) -> Bool {
 
 // Whether a row from the one state to the other recalls the step.
 pub spec fn is_recalled(plan: Plan, state: State, next: State, step: Int) -> Bool {
-  is_unwanted(plan, next, step) and not is_unwanted(plan, state, step)
+  state.statuses.get(step) == :running
+    and is_with_person(plan, state, step)
+    and not is_unwanted(plan, state, step)
+    and is_unwanted(plan, next, step)
 }
 
 // A failure adds to a limited call's count. Any other answer clears it, and so does `back`.

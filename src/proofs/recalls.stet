@@ -37,7 +37,8 @@ proof fn recalling_a_step(run: Trace, row: Row, step: Size) {
   }
 }
 
-// While the same person has it, an unwanted step stays that way unless a cancel is refused.
+// A step that stays in flight doesn't go to a person, and if it's unwanted, it stays that way
+// unless a cancel is refused.
 proof fn staying_unwanted(run: Trace, row: Row, step: Size) {
   require run.compiled.rows[run.state].has(row), row.transition.next < run.compiled.states.size
   require step < run.compiled.plan.entries.size
@@ -49,6 +50,7 @@ proof fn staying_unwanted(run: Trace, row: Row, step: Size) {
   require rules.standing_after(state, row.outcome, step) == :running
   require rules.standing(next, step) == :running
 
+  claim if rules.is_with_person(plan, next, step) { rules.is_with_person(plan, state, step) }
   claim if rules.is_unwanted(plan, state, step) {
     rules.is_unwanted(plan, next, step) or next.phase == :committed
   }
