@@ -116,3 +116,16 @@ expect_too_large 1000000 check big.flow
 # The same goes for undos. Each of these 100 steps is inside 999 groups of its own.
 { for step in $(seq 100); do nested 999 | sed "s/s1/s$step/g"; done; choices 24; } > big.flow
 expect_too_large 1000000 check big.flow
+
+# Each of 5,000 steps is compared with 5,000 irreversible ones that are inside 999 groups.
+{
+  steps 5000
+  seq 999 | sed 's/.*/sequence {/'
+  seq 5000 | sed 's/.*/step pay& irreversible retry/'
+  seq 999 | sed 's/.*/}/'
+  echo 'step late undo un_late'
+} > late.flow
+code=0
+(ulimit -t "$cpu_seconds"; exec "$PROGRAM" check late.flow) 2> err || code=$?
+expect_equal "$code $(cat err)" \
+  '1 late.flow:11999: refused: late can fail for good, and may finish after the irreversible pay1 (line 6000)'
