@@ -42,7 +42,8 @@ pub fn Span.has(self, index: Int) -> Bool { @start <= index < @end }
 pub fn Plan.relation(self, one: Int, other: Int) -> Kind {
   claim if 0 <= other < @entries.size and one != other { result == @written_relation(one, other) }
 
-  @entries[one].groups.first_where(group => group.steps.has(other))?.kind else :sequence
+  groups = @entries[one].groups
+  groups.get(groups.partition_point(group => not group.steps.has(other)))?.kind else :sequence
 }
 
 pub spec fn Plan.written_relation(self, one: Int, other: Int) -> Kind {
@@ -72,10 +73,21 @@ pub spec fn has_relations(
 ) -> Bool {
   end = start + nesting.size(shape)
   (every group in groups { start <= group.steps.start <= at < group.steps.end <= end })
+    and are_nested(groups)
     and every other in start..end {
       other == at
         or (innermost(groups, other) else around) == nesting.relation(shape, start, at, other)
     }
+}
+
+// Each group is inside those after it, so the ones that hold a step can be found by halving.
+pub spec fn are_nested(groups: [Group]) -> Bool {
+  every outer in 0..groups.size {
+    every inner in 0..outer {
+      groups[outer].steps.start <= groups[inner].steps.start
+        and groups[inner].steps.end <= groups[outer].steps.end
+    }
+  }
 }
 
 pub spec fn innermost(groups: [Group], other: Int) -> Kind? {

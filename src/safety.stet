@@ -50,7 +50,9 @@ fn irreversible_before(plan: Plan, late: Size) -> Size? {
 
 // Whether `late` may finish after `early` has succeeded.
 fn may_finish_after(plan: Plan, late: Size, early: Size) -> Bool {
-  match plan.relation(early, late) {
+  // One `late` is compared with many steps, so its groups are the ones that are in the cache.
+  proof plans.relation_is_symmetric(plan, early, late)
+  match plan.relation(late, early) {
     :sequence => early < late
     :parallel => early != late
 
