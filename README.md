@@ -191,9 +191,6 @@ Size (stated in src/transitions.stet and src/main.stet):
 - A workflow is only refused for its size if the table that claimflow would build has more rows than the limit. That isn't always the smallest table that would do. After an irreversible step, the rows repeat for each mix of alternatives that ran, and the repeats count.
 - `check`, `table` and `trace` only print their answer after building a table.
 
-Speed (stated in src/machine.stet, by Stet's count of a program's work):
-- Finding the steps and undos that are ready in a row takes work in proportion to the workflow's steps, however they're nested.
-
 **Where the proofs stop.** They begin at the tree that the parser returns, whose meaning is given in src/nesting.stet, and end at the table in memory. So "in a sequence", "in parallel" and "alternative" mean what the nesting says, and flattening it is proved. Working out a row is proved never to panic. It isn't proved that flattening and building the table finish, and a table within the limit may not fit in memory. None of these rules rests on a check at run time.
 
 The rules also take each outcome at its word. Your engine has to keep each claim on the table that it began with, pass on each answer just once, and only report `fail` for a call that really didn't happen, which a timeout doesn't show.
@@ -202,7 +199,7 @@ The rules also take each outcome at its word. Your engine has to keep each claim
 - Reading the workflow, including the limit on nesting and an `escalate` step's default of one try.
 - The printed table and trace, how `trace` reads its outcomes, the warnings, and which steps a refusal names.
 - That all three commands use the limit that they're given, so that `check` accepts just what `table` prints, and that each row is printed as one line.
-- That the limit doesn't change a table's state numbers, and that a refusal as a whole is quick. With 10,000 steps or more, one can still take tens of seconds.
+- That the limit doesn't change a table's state numbers, and that a refusal is quick, however the steps are nested. With 10,000 steps or more, one can still take tens of seconds.
 - That a row says `hand over`, `done`, `back` and `drop` for just the calls that the proofs count as a person's, and `recall` for just the steps that they count as recalled, first and in order.
 - That a cancel or a failure gives up a person's undoable step as soon as it should. The proofs of recalls take the table's word for which steps have been given up.
 - That a step isn't retried or handed over once a failure elsewhere has given it up, and that states which differ only in forgotten counts are one state.

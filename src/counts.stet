@@ -13,8 +13,6 @@ pub spec fn Counts.is_within(self, steps: Int) -> Bool {
   every item in @items { item.step < steps }
 }
 
-pub spec fn Counts.size(self) -> Int { @items.size }
-
 pub fn Counts.new() -> Counts {
   claim every step: Int { result.get(step) == 0 }
 

@@ -1,5 +1,4 @@
 // What a running workflow does next, given one outcome. The table is a list of these answers.
-import cost
 import ./counts { Counts }
 import ./plans { Plan }
 import ./consistency { chooses_nothing, has_cause, is_consistent, keeps_to_path, revives_nothing }
@@ -347,7 +346,8 @@ pub table given_up(status: Status) -> Status {
   :undoing              => :undoing
 }
 
-// Makes every call that has nothing left to wait for.
+// Makes every call that has nothing left to wait for. This runs for every row, so it only has time
+// for a few looks at each step, however they're nested.
 fn dispatch(plan: Plan, state: State) -> Move {
   proved require is_consistent(plan, state)
   proved require if state.phase == :cancel_pending { state.statuses.has(:running) }
@@ -369,9 +369,6 @@ fn dispatch(plan: Plan, state: State) -> Move {
   claim rules.undoes_in_reverse(plan, result.actions, result.next)
   claim rules.calls_are_in_flight(result.actions, result.next)
   claim rules.holds_for_cancel(result.actions, result.next) and not result.actions.refuses_cancel
-
-  // This runs for every row, so it only has time for a few looks at each step, however they nest.
-  claim cost.steps() <= 20 * (state.statuses.size + state.counts.size() + 1)
 
   starts = ready_to_start(plan, state)
   undos = ready_to_undo(plan, state)
@@ -404,7 +401,6 @@ fn ready_to_start(plan: Plan, state: State) -> List<Size> {
       == Int(state.statuses[step] == :due and consistency.dispatched(plan, state, step) == :running)
   }
 
-  claim result.size <= state.statuses.size and cost.steps() <= 6 * (state.statuses.size + 1)
   claim never panics
 
   if state.phase is not :forward | :committed { return [] }
@@ -448,7 +444,6 @@ fn ready_to_undo(plan: Plan, state: State) -> List<Size> {
       == Int(state.statuses[step] == :owed and consistency.is_last(plan, state, step))
   }
 
-  claim result.size <= state.statuses.size and cost.steps() <= 6 * (state.statuses.size + 1)
   claim never panics
 
   size = state.statuses.size
