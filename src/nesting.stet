@@ -86,16 +86,16 @@ pub spec fn first_choice(shape: Shape, start: Int) -> [Int] {
 }
 
 // The steps in `start..end` are given up for the alternative that comes next.
-pub spec data Handover { start: Int, end: Int, next: Shape }
+pub spec data Fallback { start: Int, end: Int, next: Shape }
 
-// A step that fails for good hands over to the nearest alternative that's left, if there is one.
-pub spec fn handover(shape: Shape, start: Int, failed: Int) -> Handover? {
+// A step that fails for good falls back on the nearest alternative that's left, if there is one.
+pub spec fn fallback(shape: Shape, start: Int, failed: Int) -> Fallback? {
   :pair(kind, earlier, later) = shape else return none
   middle = start + size(earlier)
-  if failed >= middle { return handover(later, middle, failed) }
-  if handover(earlier, start, failed) is some(nearer) { return nearer }
+  if failed >= middle { return fallback(later, middle, failed) }
+  if fallback(earlier, start, failed) is some(nearer) { return nearer }
   if kind != :alternatives or step_at(earlier, start, failed).policy == :retry { return none }
-  Handover { start, end: middle, next: later }
+  Fallback { start, end: middle, next: later }
 }
 
 // Whether just the steps of one path are done: every member of a sequence or a parallel group, and

@@ -60,7 +60,7 @@ pub spec fn is_flat_form(entries: [Entry], shape: Shape, start: Int, around: Kin
   start >= 0 and entries.size == start + nesting.size(shape) and every at in start..entries.size {
     entries[at].step == nesting.step_at(shape, start, at)
       and has_relations(entries[at].groups, shape, start, at, around)
-      and has_fallback(entries[at].fallback, nesting.handover(shape, start, at))
+      and has_fallback(entries[at].fallback, nesting.fallback(shape, start, at))
   }
 }
 
@@ -94,8 +94,8 @@ pub spec fn innermost(groups: [Group], other: Int) -> Kind? {
   groups.first_where(group => group.steps.start <= other < group.steps.end)?.kind
 }
 
-pub spec fn has_fallback(fallback: Fallback?, handover: nesting.Handover?) -> Bool {
-  some(written) = handover else return fallback is none
+pub spec fn has_fallback(fallback: Fallback?, expected: nesting.Fallback?) -> Bool {
+  some(written) = expected else return fallback is none
   fallback is some(flat)
     and flat.abandoned.start == written.start
     and flat.abandoned.end == written.end

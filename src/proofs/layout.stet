@@ -69,7 +69,7 @@ pub proof fn first_choice_is_one_path(plan: Plan) {
 pub spec fn fallback_end(plan: Plan, failed: Int) -> Int {
   opaque
 
-  some(to) = nesting.handover(plan.shape, 0, failed) else return 0
+  some(to) = nesting.fallback(plan.shape, 0, failed) else return 0
   to.end + nesting.size(to.next)
 }
 
@@ -98,8 +98,8 @@ pub proof fn fallback_is_next_alternative(plan: Plan, failed: Int, fallback: Fal
     }
   }
 
-  if nesting.handover(plan.shape, 0, failed) is some(to) {
-    nesting.handover_is_between_neighbors(plan.shape, 0, failed, to)
+  if nesting.fallback(plan.shape, 0, failed) is some(to) {
+    nesting.fallback_is_between_neighbors(plan.shape, 0, failed, to)
     nesting.first_choice_is_one_path(to.next, to.end)
   }
 }
@@ -112,5 +112,5 @@ pub proof fn no_fallback_means_no_alternative(plan: Plan, failed: Int) {
     plan.written_relation(failed, later) != :alternatives
   }
 
-  nesting.no_handover_means_no_alternative(plan.shape, 0, failed)
+  nesting.no_fallback_means_no_alternative(plan.shape, 0, failed)
 }

@@ -55,7 +55,7 @@ pub proof fn unwinding(plan: Plan, before: State, after: State) {
   }
 }
 
-pub spec fn is_handed_over(before: State, after: State, failed: Int, fallback: Fallback) -> Bool {
+pub spec fn has_fallen_back(before: State, after: State, failed: Int, fallback: Fallback) -> Bool {
   after.phase == before.phase
     and after.counts == before.counts
     and after.statuses.size == before.statuses.size
@@ -95,7 +95,8 @@ pub proof fn falling_back(
 ) {
   require not has_hazard(plan), is_consistent(plan, before), 0 <= failed < plan.entries.size
   require before.statuses[failed] == :running, plan.entries[failed].step.policy != :retry
-  require plan.entries[failed].fallback == fallback, is_handed_over(before, after, failed, fallback)
+  require plan.entries[failed].fallback == fallback,
+    has_fallen_back(before, after, failed, fallback)
 
   claim is_consistent(plan, after) and revives_nothing(plan, before, after)
   claim not may_succeed(plan, after, failed)

@@ -1,10 +1,10 @@
 // Facts about every shape, each by induction.
 part of nesting
 
-// A shape can fail exactly when one of its steps can, with no alternative to hand over to.
+// A shape can fail exactly when one of its steps can, with no alternative to fall back on.
 pub proof fn fails_by_a_step(shape: Shape, start: Int) {
   claim can_fail(shape) == any index in start..start + size(shape) {
-    step_at(shape, start, index).policy != :retry and handover(shape, start, index) is none
+    step_at(shape, start, index).policy != :retry and fallback(shape, start, index) is none
   }
 
   if shape is :pair(_, earlier, later) {
@@ -96,8 +96,8 @@ pub proof fn first_choice_is_one_path(shape: Shape, start: Int) {
 
 // What's given up and what takes over are neighboring alternatives, and every other step is related
 // to all of them alike.
-pub proof fn handover_is_between_neighbors(shape: Shape, start: Int, failed: Int, to: Handover) {
-  require start <= failed < start + size(shape), handover(shape, start, failed) == to
+pub proof fn fallback_is_between_neighbors(shape: Shape, start: Int, failed: Int, to: Fallback) {
+  require start <= failed < start + size(shape), fallback(shape, start, failed) == to
 
   spec next_end = to.end + size(to.next)
   claim start <= to.start <= failed < to.end and next_end <= start + size(shape)
@@ -127,18 +127,18 @@ pub proof fn handover_is_between_neighbors(shape: Shape, start: Int, failed: Int
   if shape is :pair(_, earlier, later) {
     middle = start + size(earlier)
     if failed >= middle {
-      handover_is_between_neighbors(later, middle, failed, to)
-    } else if handover(earlier, start, failed) is not none {
-      handover_is_between_neighbors(earlier, start, failed, to)
+      fallback_is_between_neighbors(later, middle, failed, to)
+    } else if fallback(earlier, start, failed) is not none {
+      fallback_is_between_neighbors(earlier, start, failed, to)
     } else {
-      no_handover_means_no_alternative(earlier, start, failed)
+      no_fallback_means_no_alternative(earlier, start, failed)
     }
   }
 }
 
-pub proof fn no_handover_means_no_alternative(shape: Shape, start: Int, failed: Int) {
+pub proof fn no_fallback_means_no_alternative(shape: Shape, start: Int, failed: Int) {
   require start <= failed < start + size(shape)
-  require handover(shape, start, failed) is none, step_at(shape, start, failed).policy != :retry
+  require fallback(shape, start, failed) is none, step_at(shape, start, failed).policy != :retry
 
   claim every later in failed + 1..start + size(shape) {
     relation(shape, start, failed, later) != :alternatives
@@ -147,9 +147,9 @@ pub proof fn no_handover_means_no_alternative(shape: Shape, start: Int, failed: 
   if shape is :pair(_, earlier, later) {
     middle = start + size(earlier)
     if failed >= middle {
-      no_handover_means_no_alternative(later, middle, failed)
+      no_fallback_means_no_alternative(later, middle, failed)
     } else {
-      no_handover_means_no_alternative(earlier, start, failed)
+      no_fallback_means_no_alternative(earlier, start, failed)
     }
   }
 }
