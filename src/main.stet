@@ -61,7 +61,7 @@ fn print_trace(compiled: Table, words: [Text]) {
   count = followed.rows.size
   if words.get(count) is some(word) {
     fail Rejected {
-      message: "claimflow: outcome {count + 1}, \"{word}\", doesn't fit: the workflow {report.standing(followed)}",
+      message: "claimflow: outcome {count + 1}, \"{word}\", doesn't fit: the workflow {report.situation(followed)}",
     }
   }
 }

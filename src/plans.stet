@@ -1,5 +1,6 @@
-// A workflow as a flat list of steps, numbered in the order that they're written. All that the rest
-// of the compiler needs of the nesting is how two steps are related, and what a failure gives up.
+// A workflow as a flat list of steps, numbered in the order that they're written. It keeps three
+// things of the nesting: the groups, which say how two steps are related, the gates, which say what
+// a call waits for, and the fallbacks, which say what a failure gives up and what's tried next.
 part proofs/flattening, proofs/layout
 
 import ./nesting { Shape, shape_of, shape_of_first }

@@ -47,11 +47,11 @@ pub fn each_trace_line<E>(run: Trace, emit: fn(Str) fails E) {
     state = row.transition.next
   }
 
-  emit("The workflow {standing(run)}.\n")
+  emit("The workflow {situation(run)}.\n")
 }
 
 // Completes a sentence that begins "the workflow".
-pub fn standing(run: Trace) -> Text {
+pub fn situation(run: Trace) -> Text {
   state = run.compiled.states[run.state]
   if state.ending() is some(ending) { return "has ended as {ending.name}" }
   plan = run.compiled.plan

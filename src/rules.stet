@@ -1,4 +1,6 @@
-// The rules of unwinding, as the services see them. These are only used in claims.
+// The rules that each row of a table keeps: which outcomes can come, which steps are started,
+// undone or recalled, how a cancel is answered, how tries are counted, and when a person has a call
+// or can drop it. These are only used in claims.
 import ./machine { Actions, Outcome, State }
 import ./plans { Plan }
 

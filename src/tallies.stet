@@ -94,7 +94,7 @@ pub spec fn tally_adds_up(plan: Plan, state: State, call: Call, seen: Tally) -> 
     and (plan.entries[call.step].step.policy == :escalate or seen.dropped == 0)
     and (call.can_go_to_person(plan) or seen.handed_over == 0)
     and (state.statuses.get(call.step) is not some(:idle | :completed) or count == 0)
-    and (not call.is_wanted(state) or explains_count(plan, call, seen, count))
+    and (not call.is_live(state) or explains_count(plan, call, seen, count))
     and if call.tries(plan) is some(tries) {
       seen.sent <= tries * (seen.handed_back + 1)
         and if is_with_person { seen.sent == seen.failed == tries * seen.handed_over }
@@ -148,8 +148,8 @@ pub spec fn Call.is_in_flight(self, state: State) -> Bool {
   }
 }
 
-// The call may still be made, so its count hasn't been forgotten.
-pub spec fn Call.is_wanted(self, state: State) -> Bool {
+// The call is waiting its turn or is in flight, and hasn't been given up, so its count is kept.
+pub spec fn Call.is_live(self, state: State) -> Bool {
   if @is_undo {
     rules.standing(state, @step) is :completed | :undoing
   } else {

@@ -1,5 +1,5 @@
 // The transition table: every state that a workflow can reach, with a row for each outcome.
-part progress, proofs/counting
+part progress, proofs/row_limit
 
 import ./consistency { is_consistent }
 import ./machine { Actions, Move, Outcome, State }

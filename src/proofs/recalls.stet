@@ -55,7 +55,7 @@ proof fn staying_unwanted(run: Trace, row: Row, step: Size) {
     rules.is_unwanted(plan, next, step) or next.phase == :committed
   }
 
-  becoming_wanted(run, row, Call { step })
+  becoming_live(run, row, Call { step })
   prove consistency.has_cause(plan, state, row.outcome, next)
   prove next.counts.get(step)
     == rules.count_kept(plan, next, step, rules.count_after(plan, state, row.outcome, step))

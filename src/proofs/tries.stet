@@ -27,24 +27,24 @@ proof fn tallying_a_call(run: Trace, row: Row, call: Call) {
 
   state = run.compiled.states[run.state]
   seen = tally(run.compiled, run.rows, call)
-  becoming_wanted(run, row, call)
+  becoming_live(run, row, call)
   tallying_a_move(plan, state, row.outcome, row.transition.actions, next, call, seen)
 }
 
-// A call only comes to be wanted once, before it has ever been made.
-proof fn becoming_wanted(run: Trace, row: Row, call: Call) {
+// A call only comes to be live once, before it has ever been made.
+proof fn becoming_live(run: Trace, row: Row, call: Call) {
   require run.compiled.rows[run.state].has(row), row.transition.next < run.compiled.states.size
   require call.step < run.compiled.plan.entries.size
 
   spec state = run.compiled.states[run.state]
   spec next = run.compiled.states[row.transition.next]
   spec seen = tally(run.compiled, run.rows, call)
-  claim if call.is_wanted(next) and not call.is_wanted(state) { seen.sent + seen.handed_over == 0 }
+  claim if call.is_live(next) and not call.is_live(state) { seen.sent + seen.handed_over == 0 }
 
   plan = run.compiled.plan
   step = call.step
   prove consistency.has_cause(plan, state, row.outcome, next)
-  if call.is_wanted(next) and not call.is_wanted(state) {
+  if call.is_live(next) and not call.is_live(state) {
     if call.is_undo {
       prove may_succeed(plan, state, step)
       prove successes(run.rows, step) == 0
@@ -72,9 +72,7 @@ proof fn tallying_a_move(
   require consistency.keeps_to_path(plan, state, outcome, next)
   require tally_adds_up(plan, state, call, seen)
   require seen.has_no_negatives()
-  require if call.is_wanted(next) and not call.is_wanted(state) {
-    seen.sent + seen.handed_over == 0
-  }
+  require if call.is_live(next) and not call.is_live(state) { seen.sent + seen.handed_over == 0 }
 
   claim tally_adds_up(
     plan,
@@ -88,9 +86,9 @@ proof fn tallying_a_move(
   prove rules.calls_fit(rules.standing_after(state, outcome, step), actions, next, step)
   prove next.counts.get(step)
     == rules.count_kept(plan, next, step, rules.count_after(plan, state, outcome, step))
-  if call.tries(plan) is some(tries) and call.is_wanted(next) {
+  if call.tries(plan) is some(tries) and call.is_live(next) {
     count = next.counts.get(step)
-    if not call.is_wanted(state) {
+    if not call.is_live(state) {
       prove count == 0 and seen.failed == 0 and seen.handed_back == 0
       prove outcome != call.failure()
     } else if outcome != call.failure() {
