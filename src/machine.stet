@@ -33,8 +33,11 @@ pub type Status =
 
 fn is_in_flight(status: Status) -> Bool { status is :running | :draining | :undoing }
 
+// Nothing is left to do for the step, so the steps after it can start.
 fn is_settled(status: Status) -> Bool { status is :idle | :completed }
 
+// Nothing of the step stands or is in flight, so the steps before it can be undone. A due step is
+// clear but not settled, and a completed one is settled but not clear.
 fn is_clear(status: Status) -> Bool { status is :idle | :due }
 
 // If a person has the call, a success means that they did it, and a failure that they hand it back.
@@ -78,6 +81,9 @@ pub fn advance(plan: Plan, state: State, outcome: Outcome) -> Move {
   next.record(plan, outcome)
   next.decide_cancel(plan)
   spec decided = next
+
+  // The counts change last. `record` needs the old count to tell whether a try was the last, and
+  // `forget_counts` needs the new statuses.
   next.count_answer(plan, outcome)
   next.forget_counts(plan)
   proof consistency.recounting(plan, state, outcome, decided, next)
@@ -88,6 +94,8 @@ pub fn advance(plan: Plan, state: State, outcome: Outcome) -> Move {
   move
 }
 
+// Each call in flight can succeed or fail, and some can be dropped. While there is one, a cancel
+// can come.
 pub fn State.possible_outcomes(self, plan: Plan) -> List<Outcome> {
   claim every outcome: Outcome { result.has(outcome) == can_happen(plan, self, outcome) }
   claim result.size == rules.outcome_count(plan, self)
@@ -113,8 +121,9 @@ pub fn State.possible_outcomes(self, plan: Plan) -> List<Outcome> {
   outcomes
 }
 
-// Each call in flight can succeed or fail, and some can be dropped. While there is one, a cancel
-// can come.
+// This is the size of `possible_outcomes`, without the cost of building that list. Every state's
+// rows are counted toward the limit as soon as it's found, and the list isn't needed until they're
+// made.
 pub fn State.outcome_count(self, plan: Plan) -> Size {
   claim result == rules.outcome_count(plan, self)
 

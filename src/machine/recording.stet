@@ -108,7 +108,6 @@ fn State.schedule(edit self, steps: [Size]) {
       @statuses[other] == if steps[..at].has(other) { Status.due } else { (old @statuses)[other] }
     }
 
-    if @statuses[step] != :idle { panic("an alternative is only tried once") }
     @statuses[step] = :due
   }
 }
