@@ -134,7 +134,7 @@ pub spec fn is_on_last_try(plan: Plan, state: State, step: Int) -> Bool {
   require 0 <= step < plan.entries.size
 
   plan.entries[step].step.policy == :plain
-    and state.counts.get(step) + 1 >= (plan.entries[step].step.tries else 1)
+    and state.counts.get(step) + 1 >= (plan.entries[step].step.written_tries else 1)
 }
 
 // A step that has succeeded, failed for good or failed after it was given up has had its turn.

@@ -11,8 +11,8 @@ pub proof fn nothing_is_done_twice(run: Trace, step: Size) {
   spec starts = starts_sent(run.compiled, run.rows, step)
   claim successes(run.rows, step) <= 1
   claim starts <= 1 + failures(run.rows, step)
-  spec written = run.compiled.plan.entries[step].step
-  claim if written.policy == :plain { starts <= (written.tries else 1) }
+  spec entry = run.compiled.plan.entries[step]
+  claim if entry.step.policy == :plain { starts <= (entry.step.written_tries else 1) }
 }
 
 // A step gets one undo for its success, and another only when an undo has failed.
@@ -158,7 +158,7 @@ pub proof fn a_refusal_is_truthful(run: Trace) {
       and any step in 0..run.compiled.plan.entries.size { run.has_committed(step) })
 }
 
-// A call with `tries N` is sent at most N times, and N more each time that a person hands it back.
+// A call with N tries is sent at most N times, and N more each time that a person hands it back.
 pub proof fn tries_are_limited(run: Trace, call: Call) {
   require call.step < run.compiled.plan.entries.size
 

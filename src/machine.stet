@@ -76,6 +76,7 @@ pub fn advance(plan: Plan, state: State, outcome: Outcome) -> Move {
   claim keeps_to_path(plan, state, outcome, result.next)
   claim has_cause(plan, state, outcome, result.next)
   claim never panics
+  claim terminates
 
   var next = state
   next.record(plan, outcome)

@@ -3,6 +3,7 @@
 // or can drop it. These are only used in claims.
 import ./machine { Actions, Outcome, State }
 import ./plans { Plan }
+import ./workflow { Step }
 
 // Where a step stands with its service, whatever the workflow means to do with it next. A step is
 // clear if it hasn't started, has failed or has been undone.
@@ -119,11 +120,19 @@ pub spec fn answers_cancel(state: State, outcome: Outcome, actions: Actions, nex
   }
 }
 
+// A step gets the tries that are written. If none are, only a retry step gets more than one.
+pub spec fn tries_of(step: Step) -> Int? {
+  match step.policy {
+    :plain | :escalate => step.written_tries else 1
+    :retry => step.written_tries
+  }
+}
+
 // The call is in flight with all of its tries used, so it wasn't sent to its service.
 pub spec fn is_with_person(plan: Plan, state: State, step: Int) -> Bool {
   some(entry) = plan.entries.get(step) else return false
   match standing(state, step) {
-    :running => entry.step.tries == state.counts.get(step)
+    :running => tries_of(entry.step) == state.counts.get(step)
     :undoing => entry.step.undo_tries == state.counts.get(step)
     :clear | :completed => false
   }
@@ -152,7 +161,7 @@ pub spec fn count_after(plan: Plan, state: State, outcome: Outcome, step: Int) -
   count = state.counts.get(step)
   tries = match outcome {
     :succeeded(answered) | :dropped(answered) | :undone(answered) if answered == step => return 0
-    :failed(answered) if answered == step => plan.entries[step].step.tries
+    :failed(answered) if answered == step => tries_of(plan.entries[step].step)
     :undo_failed(answered) if answered == step => plan.entries[step].step.undo_tries
     else => return count
   }
@@ -167,7 +176,7 @@ pub spec fn count_kept(plan: Plan, next: State, step: Int, count: Int) -> Int {
 
   match next.statuses.get(step) {
     some(:due | :running | :owed | :undoing) => count
-    some(:draining) if plan.entries[step].step.tries == count => count
+    some(:draining) if tries_of(plan.entries[step].step) == count => count
     else => 0
   }
 }

@@ -122,7 +122,8 @@ pub spec fn Call.failure(self) -> Outcome {
 pub spec fn Call.tries(self, plan: Plan) -> Int? {
   require @step < plan.entries.size
 
-  if @is_undo { plan.entries[@step].step.undo_tries } else { plan.entries[@step].step.tries }
+  written = plan.entries[@step].step
+  if @is_undo { written.undo_tries } else { rules.tries_of(written) }
 }
 
 // It has a limit on its tries, and using them up isn't a failure for good.

@@ -266,7 +266,7 @@ pub spec fn final_failures(plan: Plan, rows: [Row], step: Size) -> Int {
   require step < plan.entries.size
 
   match plan.entries[step].step.policy {
-    :plain => max(failures(rows, step) + 1 - (plan.entries[step].step.tries else 1), 0)
+    :plain => max(failures(rows, step) + 1 - (plan.entries[step].step.written_tries else 1), 0)
     :retry => 0
     :escalate => drops(rows, step)
   }

@@ -17,13 +17,17 @@ pub type Policy =
 
 pub data Step {
   name: Text,
-  tries: Tries? = none,  // Without this, a retry step has endless tries, and a plain one has one.
-  are_tries_implied: Bool = false,  // An escalate step that's written without tries is given one.
-  undo: Text?,  // An irreversible step has none.
-  undo_tries: Tries? = none,  // Without this, the undo has endless tries.
+  written_tries: Tries? = none,  // See `tries` for how many it gets.
+  undo: Text?,                   // An irreversible step has none.
+  undo_tries: Tries? = none,     // Without this, the undo has endless tries.
   policy: Policy,
   line: Int,
-} where policy != :escalate or tries is not none
+}
+
+// How many tries the step gets, or none if they're endless.
+pub fn Step.tries(self) -> Tries? {
+  if @written_tries is none and @policy != :retry { 1 } else { @written_tries }
+}
 
 pub fn Step.is_irreversible(self) -> Bool { @undo is none }
 
@@ -31,7 +35,7 @@ pub fn Step.can_fail_for_good(self) -> Bool { @policy != :retry }
 
 // In `undo ACTION tries 3 retry`, the tries are the undo's, but could be taken for the step's.
 pub fn Step.has_misleading_tries(self) -> Bool {
-  @policy != :plain and @undo_tries is not none and (@tries is none or @are_tries_implied)
+  @policy != :plain and @undo_tries is not none and @written_tries is none
 }
 
 // Visits the steps in the order that they're written, including any that can never run.
@@ -101,8 +105,8 @@ fn Parser.node(edit self) -> Node {
 fn Parser.step(edit self, line: Int) -> Step {
   name = @new_name()
   after_name = @input.offset()
-  var tries = @tries()
-  undo_offset = if tries is none { after_name } else { @input.offset() }
+  written_tries = @tries()
+  undo_offset = if written_tries is none { after_name } else { @input.offset() }
   undo: Text? = match @word().1 {
     "undo" => @undo_name()
     "irreversible" => none
@@ -111,9 +115,7 @@ fn Parser.step(edit self, line: Int) -> Step {
 
   undo_tries: Tries? = if undo is none { none } else { @tries() }
   policy = @policy()
-  are_tries_implied = policy == :escalate and tries is none
-  if are_tries_implied { tries = 1 }
-  Step { name, tries, are_tries_implied, undo, undo_tries, policy, line }
+  Step { name, written_tries, undo, undo_tries, policy, line }
 }
 
 // If the name was forgotten, a step's closing "escalate" would come here, and mustn't pass for it.

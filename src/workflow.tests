@@ -15,28 +15,39 @@ test "steps and groups are read in order" {
 test "tries may follow a step's name or its undo's, and can be a name too" {
   step = Step { name: "a", undo: "b", policy: :plain, line: 1 }
   expect parse("step a tries 1 undo b tries 99")
-    == [:step(Step { ..step, tries: 1, undo_tries: 99 })]
+    == [:step(Step { ..step, written_tries: 1, undo_tries: 99 })]
   expect parse("step tries undo b") == [:step(Step { ..step, name: "tries" })]
-  expect parse("step tries tries 03 undo b") == [:step(Step { ..step, name: "tries", tries: 3 })]
+  expect parse("step tries tries 03 undo b")
+    == [:step(Step { ..step, name: "tries", written_tries: 3 })]
   expect parse("step a undo tries") == [:step(Step { ..step, undo: "tries" })]
   expect parse("step a undo tries tries 2")
     == [:step(Step { ..step, undo: "tries", undo_tries: 2 })]
 }
 
-test "a step may end in escalate, and then has one try unless it's given more" {
-  step = Step {
-    name: "a",
-    tries: 1,
-    are_tries_implied: true,
-    undo: "b",
-    policy: :escalate,
-    line: 1,
-  }
-
+test "a step may end in escalate" {
+  step = Step { name: "a", undo: "b", policy: :escalate, line: 1 }
   expect parse("step a undo b escalate") == [:step(step)]
   expect parse("step a irreversible escalate") == [:step(Step { ..step, undo: none })]
   expect parse("step a tries 3 undo b tries 2 escalate")
-    == [:step(Step { ..step, tries: 3, are_tries_implied: false, undo_tries: 2 })]
+    == [:step(Step { ..step, written_tries: 3, undo_tries: 2 })]
+}
+
+fn tries_given(text: Str) -> Tries? {
+  [:step(step)] = parse(text) else panic("the text is one step")
+  step.tries()
+}
+
+test tries_given {
+  "step a undo b"                          => 1
+  "step a undo b escalate"                 => 1
+  "step a irreversible escalate"           => 1
+  "step a undo b retry"                    => none
+  "step a undo b tries 2"                  => 1
+  "step a undo b tries 2 escalate"         => 1
+  "step a undo b tries 2 retry"            => none
+  "step a tries 3 undo b"                  => 3
+  "step a tries 3 undo b tries 2 escalate" => 3
+  "step a tries 3 undo b retry"            => 3
 }
 
 test "escalate and drop can be a step's name" {
@@ -50,7 +61,7 @@ test "an undo can be named drop, or begin with escalate" {
   expect parse("step a undo {name}") == [:step(Step { ..step, undo: name })]
   expect parse("step a undo {name} retry") == [:step(Step { ..step, undo: name, policy: :retry })]
   expect parse("step a undo {name} escalate")
-    == [:step(Step { ..step, tries: 1, are_tries_implied: true, undo: name, policy: :escalate })]
+    == [:step(Step { ..step, undo: name, policy: :escalate })]
 }
 
 // Writes a random workflow, with random spacing and comments between its words.
@@ -89,15 +100,11 @@ fn Author.step(edit self) -> Step {
   line = @line
   @write("step")
   @write(name)
-  tries = @tries()
+  written_tries = @tries()
   @write(if undo is some(action) { "undo {action}" } else { "irreversible" })
   undo_tries: Tries? = if undo is none { none } else { @tries() }
   if policy != :plain { @write(policy.name) }
-  if policy == :escalate and tries is none {
-    return Step { name, tries: 1, are_tries_implied: true, undo, undo_tries, policy, line }
-  }
-
-  Step { name, tries, undo, undo_tries, policy, line }
+  Step { name, written_tries, undo, undo_tries, policy, line }
 }
 
 fn Author.tries(edit self) -> Tries? {

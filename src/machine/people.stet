@@ -7,7 +7,7 @@ pub fn State.is_with_person(self, plan: Plan, step: Size) -> Bool {
   claim result == rules.is_with_person(plan, self, step)
 
   match @statuses[step] {
-    :running | :draining => plan.entries[step].step.tries == @counts.get(step)
+    :running | :draining => plan.entries[step].step.tries() == @counts.get(step)
     :undoing => plan.entries[step].step.undo_tries == @counts.get(step)
     :idle | :due | :completed | :owed => false
   }

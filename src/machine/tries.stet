@@ -4,17 +4,24 @@ part of machine
 // The step has another try, or a person to go to.
 fn State.survives_failure(self, plan: Plan, step: Size) -> Bool {
   written = plan.entries[step].step
-  written.policy != :plain or @counts.get(step) + 1 < (written.tries else 1)
+  written.policy != :plain or (written.tries() is some(tries) and @counts.get(step) + 1 < tries)
 }
 
 fn State.count_answer(edit self, plan: Plan, outcome: Outcome) {
   claim every step in 0..plan.entries.size {
-    @counts.get(step) == rules.count_after(plan, old self, outcome, step)
+    @counts.get(step)
+      == if outcome == :failed(step) and @statuses[step] == :idle {
+        0
+      } else {
+        rules.count_after(plan, old self, outcome, step)
+      }
   }
 
   match outcome {
     :succeeded(step) | :dropped(step) | :undone(step) => @counts.set(step, 0)
-    :failed(step) => @count_failure(step, plan.entries[step].step.tries)
+    // The step won't be tried again, and storing a count just to forget it would slow most tables.
+    :failed(step) if @statuses[step] == :idle => @counts.set(step, 0)
+    :failed(step) => @count_failure(step, plan.entries[step].step.tries())
     :undo_failed(step) => @count_failure(step, plan.entries[step].step.undo_tries)
     :cancel => {}
   }
@@ -39,7 +46,7 @@ fn State.forget_counts(edit self, plan: Plan) {
 
   @counts.retain((step, count) => match @statuses[step] {
     :due | :running | :owed | :undoing => true
-    :draining => plan.entries[step].step.tries == count
+    :draining => plan.entries[step].step.tries() == count
     :idle | :completed => false
   })
 }
