@@ -6,15 +6,19 @@ pub type Task = step(Step) | sequence(List<Task>) | parallel(List<Task>) | alter
 pub data Step {
   name: Text,
   is_irreversible: Bool,
-  is_retried: Bool,
+  policy: Policy,
+  tries: Int? = none,
+  undo_tries: Int? = none,
+
+  // The rest is how far a run has got with the step.
+  stage: Stage = :fresh,
   call: Call = Call {},
   undo: Call = Call {},
-  stage: Stage = :fresh,
 }
 
+pub type Policy = plain | retry | escalate
+
 pub data Call {
-  tries: Int? = none,
-  escalates: Bool = false,
   failures: Int = 0,
   is_with_person: Bool = false,
   is_recalled: Bool = false,  // The person who has it now has been asked to hand it back.
@@ -40,7 +44,11 @@ pub fn Task.steps(self) -> List<Step> {
 pub fn Model.outcomes(self) -> List<Text> {
   var outcomes = List<Text>()
   for step in @task.steps() {
-    if step.stage == :running { outcomes.append(step.call.outcomes(step.name)) }
+    if step.stage == :running {
+      outcomes.append(step.call.outcomes(step.name))
+      if step.policy == :escalate and step.call.is_with_person { outcomes.push("{step.name}:drop") }
+    }
+
     if step.stage == :undoing { outcomes.append(step.undo.outcomes("un_{step.name}")) }
   }
 
@@ -101,15 +109,15 @@ fn Step.record(edit self, outcome: Str) {
   (name, some(answer)) = outcome.cut(':') else return
   is_success = answer is "ok" | "done"
   if name == "un_{@name}" {
-    @undo.hear(answer)
+    @undo.hear(answer, @undo_tries)
     @stage = if is_success { :undone } else { :succeeded }
   } else if name == @name {
-    @call.hear(answer)
+    @call.hear(answer, @limit())
     if is_success {
       @stage = :succeeded
-    } else if @call.escalates {
+    } else if @policy == :escalate {
       @stage = if answer == "drop" { :failed } else { :fresh }
-    } else if @is_retried or (@call.tries is not none and @call.tries != @call.failures) {
+    } else if @policy == :retry or (@tries is not none and @tries != @call.failures) {
       @stage = :fresh
     } else {
       @stage = :failed
@@ -118,23 +126,22 @@ fn Step.record(edit self, outcome: Str) {
   }
 }
 
-fn Call.limit(self) -> Int? {
-  if @escalates { @tries else 1 } else { @tries }
+fn Step.limit(self) -> Int? {
+  if @policy == :escalate { @tries else 1 } else { @tries }
 }
 
 fn Call.outcomes(self, name: Str) -> List<Text> {
-  if @is_with_person and @escalates { return ["{name}:done", "{name}:back", "{name}:drop"] }
   if @is_with_person { ["{name}:done", "{name}:back"] } else { ["{name}:ok", "{name}:fail"] }
 }
 
-fn Call.hear(edit self, answer: Str) {
+fn Call.hear(edit self, answer: Str, limit: Int?) {
   @is_with_person = false
   @is_recalled = false
-  @failures = if answer == "fail" and @limit() is not none { @failures + 1 } else { 0 }
+  @failures = if answer == "fail" and limit is not none { @failures + 1 } else { 0 }
 }
 
-fn Call.make(edit self, name: Str) -> Text {
-  @is_with_person = @limit() == @failures
+fn Call.make(edit self, name: Str, limit: Int?) -> Text {
+  @is_with_person = limit == @failures
   if @is_with_person { "hand over {name}" } else { name }
 }
 
@@ -170,7 +177,7 @@ fn Task.go_forward(edit self, edit calls: List<Text>) -> Bool {
     :step(step) => {
       if step.stage == :fresh {
         step.stage = :running
-        calls.push(step.call.make(step.name))
+        calls.push(step.call.make(step.name, step.limit()))
       }
 
       is_complete = step.stage == :succeeded
@@ -199,7 +206,7 @@ fn Task.unwind(edit self, edit calls: List<Text>) -> Bool {
       step.recall(edit calls)
       if step.stage == :succeeded {
         step.stage = :undoing
-        calls.push(step.undo.make("un_{step.name}"))
+        calls.push(step.undo.make("un_{step.name}", step.undo_tries))
       }
 
       is_clear = step.stage is not :running | :undoing
@@ -224,7 +231,7 @@ pub fn can_fail_after_irreversible(task: Task) -> Bool {
     model = copy seen.key_at(at)
     at += 1
     if model.has_irreversible(:succeeded)
-        and model.task.steps().any(step => step.stage == :running and not step.is_retried) {
+        and model.task.steps().any(step => step.stage == :running and step.policy != :retry) {
       return true
     }
 

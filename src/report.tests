@@ -2,7 +2,7 @@
 import random
 import ./helpers { plan_of }
 import ./machine
-import ./model { Model, Task }
+import ./model { Model, Policy, Task }
 import ./safety
 import ./transitions
 
@@ -47,11 +47,11 @@ fn wording(call: Str, outcome: Str) -> Text {
 fn short_form(task: Task) -> Text {
   match task {
     :step(step) => step.name
-      + (if step.call.tries is some(tries) { "@{tries}" } else { "" })
-      + (if step.undo.tries is some(tries) { "~{tries}" } else { "" })
+      + (if step.tries is some(tries) { "@{tries}" } else { "" })
+      + (if step.undo_tries is some(tries) { "~{tries}" } else { "" })
       + (if step.is_irreversible { "!" } else { "" })
-      + (if step.is_retried { "*" } else { "" })
-      + (if step.call.escalates { "^" } else { "" })
+      + (if step.policy == :retry { "*" } else { "" })
+      + (if step.policy == :escalate { "^" } else { "" })
     :sequence(tasks) => "seq( {tasks.map(short_form).join(" ")} )"
     :parallel(tasks) => "par( {tasks.map(short_form).join(" ")} )"
     :alternatives(tasks) => "alt( {tasks.map(short_form).join(" ")} )"
@@ -158,58 +158,35 @@ fn group(kind: Int, take tasks: List<Task>) -> Task {
   }
 }
 
-fn each_step(name: Str) -> Task {
-  :step(model.Step { name, is_irreversible: each(false, true), is_retried: each(false, true) })
-}
-
-test "every workflow of three steps agrees with the model" {
-  a = each_step("a")
-  b = each_step("b")
-  c = each_step("c")
-  outer = each(0..3)
-  inner = each(0..3)
-  _ = compare_with_model(group(outer, [group(inner, [a, b]), c]))
-  _ = compare_with_model(group(outer, [a, group(inner, [b, c])]))
-}
-
-// Each call has no limit, or one of 1 or 2 tries.
-fn each_limited_step(name: Str) -> Task {
+// Each of the step's calls has no limit on its tries, or any up to `most_tries`.
+fn each_step(name: Str, most_tries: Int) -> Task {
   is_irreversible = each(false, true)
-  call = model.Call { tries: each(none, some(1), some(2)) }
-  undo = model.Call { tries: if is_irreversible { none } else { each(none, some(1), some(2)) } }
-  :step(model.Step { name, is_irreversible, is_retried: each(false, true), call, undo })
+  :step(model.Step {
+    name,
+    is_irreversible,
+    policy: each(Policy.all),
+    tries: each_limit(most_tries),
+    undo_tries: if is_irreversible { none } else { each_limit(most_tries) },
+  })
 }
 
-test "every workflow of two steps with tries agrees with the model" {
-  _ = compare_with_model(group(each(0..3), [each_limited_step("a"), each_limited_step("b")]))
+fn each_limit(most_tries: Int) -> Int? {
+  tries = each(0..most_tries + 1)
+  if tries == 0 { none } else { tries }
 }
 
-fn each_escalating_step(name: Str, tries: Int?) -> Task {
-  call = model.Call { tries, escalates: true }
-  :step(model.Step { name, is_irreversible: each(false, true), is_retried: false, call })
-}
-
-test "every workflow of two steps with escalate agrees with the model" {
-  a = each_escalating_step("a", each(none, some(2)))
-  b = if each(false, true) {
-    each_limited_step("b")
-  } else {
-    each_escalating_step("b", each(none, some(2)))
-  }
-
-  _ = compare_with_model(group(each(0..3), if each(false, true) { [a, b] } else { [b, a] }))
-}
-
-fn each_step_of_any_policy(name: Str) -> Task {
-  if each(false, true) { each_step(name) } else { each_escalating_step(name, none) }
-}
-
-test "every workflow of three steps with escalate agrees with the model" {
+test "every workflow of two steps with up to two tries agrees with the model" {
   set_time_limit(120s)
-  a = each_step_of_any_policy("a")
-  b = each_step_of_any_policy("b")
-  c = each_step_of_any_policy("c")
-  if not [a, b, c].any(task => task.steps()[0].call.escalates) { return }
+  a = each_step("a", most_tries: 2)
+  b = each_step("b", most_tries: 2)
+  _ = compare_with_model(group(each(0..3), [a, b]))
+}
+
+test "every workflow of three steps without tries agrees with the model" {
+  set_time_limit(120s)
+  a = each_step("a", most_tries: 0)
+  b = each_step("b", most_tries: 0)
+  c = each_step("c", most_tries: 0)
   outer = each(0..3)
   inner = each(0..3)
   _ = compare_with_model(group(outer, [group(inner, [a, b]), c]))
@@ -223,7 +200,7 @@ fn random_task(edit rng: random.Rng, start: Int, end: Int, pivot: Int) -> Task {
     return :step(model.Step {
       name: "s{start}",
       is_irreversible: start == pivot or (start > pivot and rng.below(2) == 0),
-      is_retried: start > pivot or rng.below(5) == 0,
+      policy: if start > pivot or rng.below(5) == 0 { :retry } else { :plain },
     })
   }
 
@@ -245,21 +222,26 @@ test "larger workflows agree with the model" (seed: u64) {
   _ = compare_with_model(random_task(edit rng, 0, size, pivot))
 }
 
-fn random_call(edit rng: random.Rng, most_tries: Int) -> model.Call {
-  model.Call { tries: if rng.below(2) == 0 { none } else { 1 + rng.below(most_tries) } }
+fn edit_steps(edit task: Task, change: fn(edit model.Step)) {
+  match edit task {
+    :step(step) => change(edit step)
+    :sequence(tasks) | :parallel(tasks) | :alternatives(tasks) => for edit inner in tasks {
+      edit_steps(edit inner, change)
+    }
+  }
 }
 
-fn with_tries(edit rng: random.Rng, task: Task, most: Int) -> Task {
-  match task {
-    :step(step) => :step(model.Step {
-      ..step,
-      call: random_call(edit rng, most),
-      undo: random_call(edit rng, most),
-    })
-    :sequence(tasks) => :sequence(tasks.map(inner => with_tries(edit rng, inner, most)))
-    :parallel(tasks) => :parallel(tasks.map(inner => with_tries(edit rng, inner, most)))
-    :alternatives(tasks) => :alternatives(tasks.map(inner => with_tries(edit rng, inner, most)))
-  }
+fn random_limit(edit rng: random.Rng, most_tries: Int) -> Int? {
+  if rng.below(2) == 0 { none } else { 1 + rng.below(most_tries) }
+}
+
+fn with_tries(edit rng: random.Rng, take task: Task, most: Int) -> Task {
+  edit_steps(edit task, (edit step) => {
+    step.tries = random_limit(edit rng, most)
+    step.undo_tries = random_limit(edit rng, most)
+  })
+
+  task
 }
 
 test "larger workflows with tries agree with the model" (seed: u64) {
@@ -272,16 +254,12 @@ test "larger workflows with tries agree with the model" (seed: u64) {
 }
 
 // Marks about half of the steps that aren't retried.
-fn with_escalation(edit rng: random.Rng, task: Task) -> Task {
-  match task {
-    :step(step) => :step(model.Step {
-      ..step,
-      call: model.Call { ..step.call, escalates: not step.is_retried and rng.below(2) == 0 },
-    })
-    :sequence(tasks) => :sequence(tasks.map(inner => with_escalation(edit rng, inner)))
-    :parallel(tasks) => :parallel(tasks.map(inner => with_escalation(edit rng, inner)))
-    :alternatives(tasks) => :alternatives(tasks.map(inner => with_escalation(edit rng, inner)))
-  }
+fn with_escalation(edit rng: random.Rng, take task: Task) -> Task {
+  edit_steps(edit task, (edit step) => if step.policy == :plain and rng.below(2) == 0 {
+    step.policy = :escalate
+  })
+
+  task
 }
 
 test "larger workflows with escalate and tries agree with the model" (seed: u64) {
@@ -299,7 +277,7 @@ fn ragged_task(edit rng: random.Rng, start: Int, end: Int) -> Task {
     return :step(model.Step {
       name: "s{start}",
       is_irreversible: rng.below(12) == 0 and start > 5,
-      is_retried: rng.below(6) == 0,
+      policy: if rng.below(6) == 0 { :retry } else { :plain },
     })
   }
 
@@ -313,20 +291,13 @@ fn ragged_task(edit rng: random.Rng, start: Int, end: Int) -> Task {
   group(rng.below(3), tasks)
 }
 
-fn with_retries(task: Task, names: [Text]) -> Task {
-  match task {
-    :step(step) => :step(model.Step { ..step, is_retried: step.is_retried or names.has(step.name) })
-    :sequence(tasks) => :sequence(tasks.map(inner => with_retries(inner, names)))
-    :parallel(tasks) => :parallel(tasks.map(inner => with_retries(inner, names)))
-    :alternatives(tasks) => :alternatives(tasks.map(inner => with_retries(inner, names)))
-  }
-}
-
 // Does what README.md advises after a refusal, and marks the steps at fault as retried.
-fn mended(task: Task) -> Task {
+fn mended(take task: Task) -> Task {
   plan = plan_of(short_form(task))
   _ = safety.accept(plan) catch refusal {
-    return with_retries(task, refusal.hazards.map(found => plan.entries[found.fallible].step.name))
+    names = refusal.hazards.map(found => plan.entries[found.fallible].step.name)
+    edit_steps(edit task, (edit step) => if names.has(step.name) { step.policy = :retry })
+    return task
   }
 
   task
