@@ -140,7 +140,7 @@ fn Layout.line(self, state: Str, phase: Str, outcome: Str, next: Str, actions: S
   "{cells.join("  ")}  {actions}\n"
 }
 
-fn outcome_text(plan: Plan, state: State, outcome: Outcome) -> Text {
+pub fn outcome_text(plan: Plan, state: State, outcome: Outcome) -> Text {
   match outcome {
     :succeeded(step) => "{step_name(plan, step)}:{success_word(plan, state, step)}"
     :failed(step) => "{step_name(plan, step)}:{failure_word(plan, state, step)}"
@@ -160,7 +160,7 @@ fn failure_word(plan: Plan, state: State, step: Size) -> Str {
 }
 
 // A call that's sent to its service is shown as a retry if its own failure is the cause.
-fn actions_text(
+pub fn actions_text(
   plan: Plan,
   recalls: [Size],
   actions: Actions,
