@@ -132,24 +132,23 @@ test "dropping the step that keeps a cancel pending lets the cancel go ahead" wi
 test "an undo can't be dropped, even if its step escalates" with scenarios {
   with_tool(() => {
     flow = """
-      step escalate undo drop tries 1 escalate
+      step order tries 1 undo return tries 1 escalate
       step book undo unbook
       """
-    expect run_command("trace - fail done fail fail drop:drop", input: flow) == CommandResult {
+    expect run_command("trace - fail done fail fail return:drop", input: flow) == CommandResult {
       exit_code: 1,
       stdout: """
-        state  phase           outcome        next       actions
-        begin  -               -              1          start escalate
-        1      forward         escalate:fail  3          hand over escalate
-        3      forward         escalate:done  2          start book
-        2      forward         book:fail      5          undo escalate with drop
-        5      failing         drop:fail      9          hand over drop
-        The workflow is waiting for drop (with a person).
+        state  phase           outcome      next       actions
+        begin  -               -            1          start order
+        1      forward         order:fail   3          hand over order
+        3      forward         order:done   2          start book
+        2      forward         book:fail    5          undo order with return
+        5      failing         return:fail  9          hand over return
+        The workflow is waiting for return (with a person).
 
         """,
-      stderr: "-:1: warning: the tries are for drop, and not for escalate\n"
-        + "claimflow: outcome 5, \"drop:drop\", doesn't fit: "
-        + "the workflow is waiting for drop (with a person)\n",
+      stderr: "claimflow: outcome 5, \"return:drop\", doesn't fit: "
+        + "the workflow is waiting for return (with a person)\n",
     }
   })
 }

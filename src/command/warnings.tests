@@ -56,6 +56,16 @@ test "warnings about tries come in order, after the others and before a refusal"
   with_tool(() => check_warnings("check", [first] + others))
 }
 
+test "warnings come before an outcome that doesn't fit" with scenarios {
+  with_tool(() => {
+    result = run_command("trace - done", input: "step order undo return tries 1 escalate")
+    expect result.exit_code == 1
+    expect result.stderr
+      == "-:1: warning: the tries are for return, and not for order\n"
+        + "claimflow: outcome 1, \"done\", doesn't fit: the workflow is waiting for order\n"
+  })
+}
+
 test "warnings come before a refusal for size" with scenarios {
   with_tool(() => {
     expect run_command("check --max-rows 1 -", input: source("alt( a* b )")) == rejected(
