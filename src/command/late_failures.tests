@@ -28,3 +28,17 @@ test "tries don't save a workflow from being refused" with scenarios {
     )
   })
 }
+
+test "an escalate step is refused in parallel with an irreversible one" with scenarios {
+  with_tool(() => {
+    flow = """
+      parallel \{
+        step pay irreversible retry
+        step book tries 3 undo unbook escalate
+      }
+      """
+    expect run_command("table -", input: flow) == rejected(
+      "-:3: refused: book can fail for good, and may finish after the irreversible pay (line 2)"
+    )
+  })
+}

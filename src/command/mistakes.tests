@@ -17,6 +17,19 @@ test "a comment that ends in a lone CR doesn't hide the step after it" with scen
   })
 }
 
+test "a step can't have the name of an undo" with scenarios {
+  with_tool(() => {
+    flow = """
+      step open undo close
+      parallel \{
+        step book undo unbook
+        step close irreversible
+      }
+      """
+    expect run_command("check -", input: flow) == rejected("-:4:8: close is already used on line 1")
+  })
+}
+
 test "a wrong number of tries is reported with its line and column" with scenarios {
   with_tool(() => {
     flow = "step open undo close\nstep book tries 2 undo unbook tries 0\n"

@@ -113,6 +113,32 @@ test "a recall isn't taken back when the cancel is refused" with scenarios {
   })
 }
 
+test "a step that's handed back on a recall starts again if the cancel is refused" with scenarios {
+  with_tool(() => {
+    flow = """
+      parallel \{
+        step pay tries 1 irreversible retry
+        step refund tries 1 irreversible retry
+      }
+      """
+    expect run_command("trace - refund:fail pay:fail cancel pay:back refund:done ok", input: flow)
+      == CommandResult {
+        stdout: """
+          state  phase           outcome      next       actions
+          begin  -               -            1          start pay, start refund
+          1      forward         refund:fail  5          hand over refund
+          5      forward         pay:fail     9          hand over pay
+          9      forward         cancel       14         recall pay, recall refund
+          14     cancel_pending  pay:back     19         -
+          19     cancel_pending  refund:done  4          refuse cancel, start pay
+          4      committed       pay:ok       completed  -
+          The workflow has ended as completed.
+
+          """,
+      }
+  })
+}
+
 test "an undo that a person has is never recalled" with scenarios {
   with_tool(() => {
     flow = """

@@ -100,6 +100,27 @@ test "an outcome that doesn't fit stops the trace" with scenarios {
   })
 }
 
+test "a cancel doesn't fit a workflow that has completed" with scenarios {
+  with_tool(() => {
+    flow = """
+      step car undo release
+      step pay irreversible
+      """
+    expect run_command("trace - ok ok cancel", input: flow) == CommandResult {
+      exit_code: 1,
+      stdout: """
+        state  phase           outcome       next       actions
+        begin  -               -             1          start car
+        1      forward         car:ok        2          start pay
+        2      forward         pay:ok        completed  -
+        The workflow has ended as completed.
+
+        """,
+      stderr: "claimflow: outcome 3, \"cancel\", doesn't fit: the workflow has ended as completed\n",
+    }
+  })
+}
+
 test "ok doesn't fit a call that a person has" with scenarios {
   with_tool(() => {
     flow = "step book undo unbook tries 1\n"

@@ -32,3 +32,70 @@ test "the table has success, failure and cancel at each step" with scenarios {
     }
   })
 }
+
+test "a failure waits for the branch in flight, and a later cancel changes nothing" with scenarios {
+  with_tool(() => {
+    flow = "\u{feff}step open undo close # first\r\n"
+      + "parallel \{\r\n"
+      + "  sequence \{\r\n"
+      + "    step quote undo withdraw\r\n"
+      + "    step book undo unbook\r\n"
+      + "  }\r\n"
+      + "  step order undo return\r\n"
+      + "}\r\n"
+    expect run_command(
+      "trace - ok quote:ok order:fail cancel book:ok unbook:fail ok ok ok",
+      input: flow,
+    )
+      == CommandResult {
+        stdout: """
+          state  phase           outcome        next       actions
+          begin  -               -              1          start open
+          1      forward         open:ok        2          start quote, start order
+          2      forward         quote:ok       4          start book
+          4      forward         order:fail     13         -
+          13     failing         cancel         13         -
+          13     failing         book:ok        22         undo book with unbook
+          22     failing         unbook:fail    22         retry unbook
+          22     failing         unbook:ok      18         undo quote with withdraw
+          18     failing         withdraw:ok    16         undo open with close
+          16     failing         close:ok       failed     -
+          The workflow has ended as failed.
+
+          """,
+      }
+  })
+}
+
+test "when its inner alternatives run out, an alternative is unwound for the next" with scenarios {
+  with_tool(() => {
+    flow = """
+      alternatives \{
+        sequence \{
+          step quote undo withdraw
+          step hold undo unhold
+          alternatives \{
+            step oem undo un_oem
+            step used undo un_used
+          }
+        }
+        step cash irreversible
+      }
+      """
+    expect run_command("trace - ok ok fail fail ok ok ok", input: flow) == CommandResult {
+      stdout: """
+        state  phase           outcome        next       actions
+        begin  -               -              1          start quote
+        1      forward         quote:ok       2          start hold
+        2      forward         hold:ok        5          start oem
+        5      forward         oem:fail       10         start used
+        10     forward         used:fail      13         undo hold with unhold
+        13     forward         unhold:ok      6          undo quote with withdraw
+        6      forward         withdraw:ok    3          start cash
+        3      forward         cash:ok        completed  -
+        The workflow has ended as completed.
+
+        """,
+    }
+  })
+}

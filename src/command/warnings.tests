@@ -14,6 +14,34 @@ test "an alternative that can never be tried gets a warning" with scenarios {
   })
 }
 
+test "an alternative that can never be tried has no rows" with scenarios {
+  with_tool(() => {
+    flow = """
+      alternatives \{
+        step car undo release retry
+        step cab undo uncab
+      }
+      """
+    expect run_command("table -", input: flow) == CommandResult {
+      stdout: """
+        state  phase           outcome       next       actions
+        begin  -               -             1          start car
+        1      forward         car:ok        completed  -
+        1      forward         car:fail      1          retry car
+        1      forward         cancel        2          -
+        2      canceling       car:ok        3          undo car with release
+        2      canceling       car:fail      canceled   -
+        2      canceling       cancel        2          -
+        3      canceling       release:ok    canceled   -
+        3      canceling       release:fail  3          retry release
+        3      canceling       cancel        3          -
+
+        """,
+      stderr: "-:3: warning: cab never runs, since an earlier alternative can't fail\n",
+    }
+  })
+}
+
 test "a retry step whose tries are its undo's is retried for ever, with a warning" with scenarios {
   with_tool(() => {
     flow = """
@@ -34,6 +62,33 @@ test "a retry step whose tries are its undo's is retried for ever, with a warnin
         """,
       stderr: "-:2: warning: the tries are for return, and not for order\n",
     }
+  })
+}
+
+test "an escalate step whose tries are its undo's has one try, with a warning" with scenarios {
+  with_tool(() => {
+    flow = """
+      step order undo return tries 2 escalate
+      step book undo unbook
+      """
+    expect run_command("trace - fail back fail done fail fail fail done", input: flow)
+      == CommandResult {
+        stdout: """
+          state  phase           outcome      next       actions
+          begin  -               -            1          start order
+          1      forward         order:fail   3          hand over order
+          3      forward         order:back   1          retry order
+          1      forward         order:fail   3          hand over order
+          3      forward         order:done   2          start book
+          2      forward         book:fail    5          undo order with return
+          5      failing         return:fail  9          retry return
+          9      failing         return:fail  12         hand over return
+          12     failing         return:done  failed     -
+          The workflow has ended as failed.
+
+          """,
+        stderr: "-:1: warning: the tries are for return, and not for order\n",
+      }
   })
 }
 
