@@ -27,12 +27,16 @@ In these, a call that a person has is in flight, `done` is its success, `back` i
 - When a group is unwound, each of its parallel branches is undone as soon as it has stopped, without waiting for the others. The steps before the group wait for all of them.
 - A cancel that comes while the workflow is already failing changes nothing, and the ending is `failed`. If the cancel came first, the ending is `canceled`.
 - An irreversible step that fails, is handed back or is dropped while a cancel is pending is no longer in flight, whatever tries it has left. So the cancel goes ahead, unless another irreversible step is in flight.
-- A count of tries is forgotten once its call has succeeded, failed for good, been handed back or been given up, and states that would differ only in forgotten counts are one state. An undo keeps its count through a cancel or a failure elsewhere.
+- A step that fails while a cancel is pending is held back. If the cancel is then refused, it keeps its count, and gets `start NAME`, or `hand over NAME` if its tries have run out.
+- A step is recalled in the row that gives it up. An irreversible one is recalled in the row in which a cancel becomes pending, and the others only if that cancel goes ahead.
+- After a recall, the person still has the step, with the same answers. If the cancel is then refused, the recall isn't taken back, and `back` retries the step.
+- A count of tries is forgotten once its call has succeeded, failed for good, been handed back or been given up. An undo is never given up, so it keeps its count through a cancel or a failure elsewhere.
 
 ### Reading a workflow
 - Names are ASCII letters, digits, `_`, `-` and `.`, begin with a letter, and aren't keywords. No two steps or undo actions share one.
+- `tries`, `escalate`, `drop` and `recall` can be names. But an undo named `escalate` is a mistake, since its real name has probably been left out.
 - The N of `tries N` is written in digits alone. So `03` is 3, and `+3` and `3.0` are mistakes.
-- A step with both `retry` and `escalate` is reported at the second of those words.
+- A step with both `retry` and `escalate` is a mistake, which is reported at the second of those words.
 - A group can't be empty. A step can be inside 999 groups, and one inside 1,000 is a mistake.
 - A line ends with LF or CR LF. Any other line break, such as a lone CR, a form feed or U+2028, is a mistake, even in a comment.
 
@@ -40,6 +44,13 @@ In these, a call that a person has is in flight, `done` is its success, `back` i
 - An irreversible step that failed doesn't count as having happened, so "pay by transfer, or else by check" is accepted. But having an alternative doesn't excuse a step that can fail for good after an irreversible one.
 - An alternative after one that can't fail gets a warning. It's left out of the table, and isn't a reason to refuse the workflow.
 - Warnings about an undo's tries come after those about alternatives, in the order written. Each gives the line of the word `step`. A step that never runs gets one too, and there's no way to quiet it.
-- Warnings come before a refusal, and don't change the exit code.
+- All three commands print warnings on standard error, before any refusal. Warnings don't change the exit code.
 - A mistake in the file, or a step that can fail for good after an irreversible one, is reported without any mention of size.
-- `--max-rows` is read as a signed 64-bit number, so 2^63 or more is a wrong command line.
+- A refused workflow prints nothing on standard output, however few rows its trace would take.
+
+### The table and the command
+- Recalls come first among a row's actions, in the order that their steps are written.
+- A trace that stops before an ending lists the calls in flight, and marks a person's, as in `The workflow is waiting for return (with a person), book.`
+- The rows that count toward the limit are the lines under the heading, including `begin`. After an irreversible step, they repeat for each mix of alternatives that ran, and the repeats count.
+- `--max-rows` takes a whole number from 1 to 2^63 - 1.
+- The exit code is 141 if the reader of a pipe stops early. If memory runs out, no rows are printed, and the code is 102 unless the system kills the program first.

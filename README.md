@@ -1,15 +1,10 @@
 # claimflow
 
-Compiles a nested workflow, whose steps have undo actions, into a flat transition table. The table says what to do on each success, failure and cancel, in every state. It can also trace a list of outcomes through that table.
+Handling an insurance claim takes calls to several services, and if one fails or the claim is canceled, the others have to be undone. You write the steps and their undo actions as a nested workflow. claimflow compiles it into a flat table that tells your engine what to do on every success, failure and cancel.
 
-    stet build -o tmp/claimflow
-    tmp/claimflow check examples/claim.flow    # only says whether it's accepted
-    tmp/claimflow table examples/claim.flow
-    tmp/claimflow trace examples/claim.flow ok ok fail cancel
+## An example
 
-A file named `-` is standard input. The exit code is 1 if the workflow is malformed or refused, or an outcome doesn't fit, and 2 for a wrong command line or a failure to read or write. It's 141 if the reader of a pipe stops early, as `head` does.
-
-## Writing a workflow
+This workflow is in examples/claim.flow:
 
     # A motor claim. The top level is a sequence.
     step open_claim undo close_claim
@@ -24,66 +19,7 @@ A file named `-` is standard input. The exit code is 1 if the workflow is malfor
     step pay_garage irreversible
     step send_letter irreversible retry
 
-- Each step has `undo ACTION` or is `irreversible`. It can fail for good, unless it ends in `retry`, which starts it again until it succeeds. An undo that fails is sent again too. `tries` changes how often, and `escalate` asks a person before the step fails for good, as below.
-- `sequence { … }` runs its members in order, and `parallel { … }` runs them at once. `alternatives { … }` tries them in order until one completes, and unwinds each that fails before it tries the next.
-- A workflow is refused if a step that can fail for good may finish after an irreversible one has succeeded. Mark that step `retry`, or move it earlier.
-- A cancel unwinds the workflow, and waits for any steps in flight. After an irreversible step has succeeded, a cancel is refused. While one is in flight, the cancel is pending and nothing starts until that step answers.
-
-## Limiting a call's tries
-
-`tries N` may follow a step's name, an undo action's name, or both. N is from 1 to 99, and includes the first try.
-
-    step order tries 3 undo return tries 2
-    step letter tries 3 irreversible retry
-
-In `step order undo return tries 3 retry`, the tries are the undo's, so `order` is retried for ever. To limit the step, write `tries` just after its own name. All three commands warn on standard error about each `retry` or `escalate` step that only has `tries` written on its undo:
-
-    claim.flow:2: warning: the tries are for return, and not for order
-
-While a call has tries left, a failure gives `retry NAME`. When its last try fails:
-- A step without `retry` or `escalate` has failed for good. So `tries` doesn't save a workflow from being refused.
-- A `retry` step or an undo is handed to a person, by the action `hand over NAME`. It never fails for good.
-- An `escalate` step is handed over too, and only fails for good if the person drops it.
-
-A call that a person has is still in flight, so whatever waited for it goes on waiting, and other branches carry on. The person answers `NAME:done` if they did it by hand, which is its success. Or they answer `NAME:back`, which is a failure after which it has N fresh tries.
-
-- A step that has been given up, after a cancel or a failure elsewhere, is neither retried nor handed over. If a person already has it, it's waited for, and undone if they did it. An undo is never given up.
-- An irreversible step that a person has keeps a cancel pending, and no step is retried or handed over meanwhile. If the cancel is then refused, a step that was held back keeps its count, and gets `start NAME`, or `hand over NAME` if its tries have run out.
-
-## Letting a person drop a step
-
-A step may end in `escalate` in place of `retry`, but not in both. Without `tries`, it has one try. `escalate` and `drop` can still be names, except that an undo named `escalate` is a mistake, since its real name has probably been left out.
-
-    alternatives {
-      step book_garage tries 3 undo cancel_garage escalate
-      step book_other undo cancel_other
-    }
-    step transfer irreversible escalate
-
-It's retried and handed over just as a `retry` step with `tries` is. While a person has it, they have a third answer, `NAME:drop`, which means that the step didn't happen, and won't. It has then failed for good, so the next alternative takes over, or the workflow is unwound and ends as `failed`.
-
-- If the step has already been given up, or is keeping a cancel pending, `drop` leads where `back` does.
-- A `retry` step has no `drop`, and nor does any undo action, even that of an `escalate` step.
-- Since it can fail for good, an `escalate` step that may finish after an irreversible one gets the workflow refused. Only `retry` will do there.
-
-## Recalling a step from a person
-
-When a step that a person has is no longer wanted, the row says `recall NAME`. That asks them to answer `back`, unless they've already done the step.
-
-- A step is recalled in the row that gives it up, whether for a cancel or a failure elsewhere.
-- An irreversible step is recalled in the row in which a cancel becomes pending. Other steps are only recalled if that cancel goes ahead.
-- Nothing else is recalled, and an undo never is. A second cancel recalls nothing more.
-- The person still has the step, with the same answers. If the cancel is then refused, the recall isn't taken back, and `back` retries the step.
-
-Recalls come first among a row's actions, in the order that their steps are written. They add no rows to a table. `recall` can still be a name.
-
-## Reading the table
-
-A row says that in `state`, when `outcome` comes, you make all the calls in `actions` and go to `next`. An outcome is `NAME:ok` or `NAME:fail` for a step or an undo action, `NAME:done` or `NAME:back` while a person has it, `NAME:drop` while a person has an `escalate` step, or `cancel`. A run ends as `completed`, `failed` or `canceled`, and then takes no outcome, not even a cancel.
-
-The state counts the tries, so for each claim an engine keeps only a state's number and which table it's in. **A claim has to finish on the table that it began with.** Editing a workflow changes what its numbers mean, so in the new table the same number could undo a step that never happened, and leave one that did. Keep the old table until its last claim has ended.
-
-A trace prints the rows that its outcomes take. There, a bare `ok` or `fail` is for the first call in flight that no person has, and a bare `done` or `back` is for the first that a person has, in the order that their steps are written. A bare `drop` is for the first `escalate` step that a person has. The last line marks a person's calls, as in `The workflow is waiting for return (with a person), book.`
+Build the program with `stet build -o tmp/claimflow`, and trace a claim whose parts can't be ordered:
 
     $ tmp/claimflow trace examples/claim.flow ok reserve_car:ok order_parts:fail release_car:ok ok ok ok
     state  phase           outcome               next       actions
@@ -97,121 +33,116 @@ A trace prints the rows that its outcomes take. There, a bare `ok` or `fail` is 
     50     failing         close_claim:ok        failed     -
     The workflow has ended as failed.
 
+`trace` prints the rows that its outcomes take. A bare answer, such as `ok`, is for the first call that can give it, in the order written. `table FILE` prints all the rows, and `check FILE` only says whether the workflow is accepted. A file named `-` is standard input.
+
+The exit code is 1 if the workflow is malformed or refused, or an outcome doesn't fit. It's 2 for a wrong command line or a failure to read or write.
+
+## Writing a workflow
+
+- Each step has `undo ACTION` or is `irreversible`.
+- `sequence` runs its members in order, and `parallel` runs them at once. `alternatives` tries them in order until one completes, and unwinds each that fails before it tries the next.
+- When a step *fails for good*, the next alternative takes over. If there's none, the workflow is unwound.
+- A workflow is refused if a step that can fail for good may finish after an irreversible one has succeeded. Mark that step `retry`, or move it earlier.
+
+A call that fails is retried while it has tries left. What happens after that depends on the call:
+
+| The call | Its tries, unless you set them | When its last try fails |
+|-|-|-|
+| A plain step | One | It has failed for good. |
+| A step that ends in `retry` | Endless | It's handed to a person, and never fails for good. |
+| A step that ends in `escalate` | One | It's handed to a person, and fails for good if they drop it. |
+| An undo | Endless | It's handed to a person, and never fails for good. |
+
+To set a call's tries, write `tries N` just after its name. N is from 1 to 99, and includes the first try.
+
+    step order tries 3 undo return tries 2 escalate
+
+In `step order undo return tries 3 retry`, the tries are the undo's, so `order` is retried for ever. A `retry` or `escalate` step that only has tries on its undo gets a warning.
+
+## Reading the table
+
+A row says that in `state`, when `outcome` comes, the engine takes all the `actions` and goes to `next`. An outcome is a call's answer, or `cancel`. A run starts at the row `begin`, and ends as `completed`, `failed` or `canceled`. After that it takes no outcome, not even a cancel.
+
+Each state is in one of five phases:
+
+| Phase | What it means |
+|-|-|
+| `forward` | The steps are running, though an alternative that failed may be unwinding. |
+| `failing` | A step has failed for good with no alternative left, so the workflow is unwinding. |
+| `canceling` | A cancel has come, so the workflow is unwinding. |
+| `cancel_pending` | A cancel has come while an irreversible step is in flight, so no new call is made. The cancel is refused if such a step succeeds, and goes ahead once none is in flight. |
+| `committed` | An irreversible step has succeeded, so the run can only complete, and any cancel is refused. |
+
+Unwinding *gives up* the steps that it covers. One that's in flight isn't interrupted, but is waited for, and undone if it succeeds.
+
+| Action | What the engine does |
+|-|-|
+| `start NAME`, `undo STEP with NAME`, `retry NAME` | It sends the call to its service, which answers `NAME:ok` or `NAME:fail`. |
+| `hand over NAME` | It gives the call to a person, and the call stays in flight. They answer `NAME:done` if they did it by hand, or `NAME:back` to give it fresh tries. For an `escalate` step, `NAME:drop` says that it didn't happen, and won't. |
+| `recall NAME` | It asks the person to answer `back`, unless they've already done the step. The step has been given up, or is keeping a cancel pending. |
+| `refuse cancel` | It tells whoever canceled that it's too late. |
+
+### An engine's duties
+
+For each claim, an engine keeps only a state's number and which table it's in. The table takes each outcome at its word, so the engine has to:
+
+- **Pass on each answer just once.** A repeated `fail` counts as the next try's, and can start an alternative while that try is in flight. That can pay a claim twice.
+- **Report `fail` only for a call that really didn't happen.** A timeout doesn't show that.
+- **Finish a claim on the table that it began with.** Editing a workflow changes what its numbers mean, so keep the old table until its last claim has ended.
+
 ## The size of a table
 
-A flat table has to remember what to undo, so it about triples with each branch of a parallel group, and doubles with each two-way choice in a sequence. It may have at most 1,000,000 rows, which is room for 9 parallel steps or 15 choices. Rows are the lines that `table` prints under its heading, including `begin`.
+A table about triples with each parallel branch, and doubles with each two-way choice in a sequence. Tries and `escalate` add more, most of all in a parallel group: six parallel steps have 12,736 rows, or 864,265 with `tries 3` on every call.
 
-Each failed try leads to a state of its own, and so does being with a person. In a sequence those add up: `tries N` adds about 3N rows on a step, and 6N on an undo, which can be unwound for a failure or a cancel. In a parallel group they multiply, and tries on undos cost the most. With `tries 3` on every call, the table grows about sevenfold with each branch.
+All three commands build the whole table, and refuse one of more than 1,000,000 rows. That's room for 9 parallel steps or 15 choices, and `--max-rows N` changes it.
 
-| Workflow | Rows without `tries` | With `tries 3` on steps | On steps and undos |
-|-|-|-|-|
-| examples/claim.flow | 467 | 1,155 | 4,815 |
-| 19 steps in a sequence | 226 | 340 | 673 |
-| 6 parallel steps | 12,736 | 53,248 | 864,265 |
-| 7 parallel steps | 44,300 | 231,692 | 6,108,251 |
+A workflow of up to a hundred steps is built or refused in about a second or less. But time and memory grow with both rows and steps, so 10,000 steps with `tries 99` take about 20 s and 3.5 GB to refuse. A larger workflow, or a much higher limit, can run out of memory.
 
-`escalate` adds 8 rows to a step in a sequence. With it on every step, 7 parallel steps have 423,968 rows, and 8 are over the limit.
+## What's proved
 
-All three commands build the whole table, so `check` takes as long as `trace`. If it would be over the limit, they print nothing on standard output, and exit with 1, however few rows a trace would take:
-
-    big.flow: refused: the table would have more than 1000000 rows (see --max-rows)
-
-`--max-rows N` raises or lowers the limit, where N is a whole number of at least 1:
-
-    tmp/claimflow trace --max-rows 9000000 big.flow ok
-
-Time and memory grow with both the rows and the steps. A refusal costs no more than about what a table at the limit does, however large the whole table would be. These are rough figures for `check`. Printing adds about 0.2 s for each million rows.
-
-| Workflow | Limit | Rows | Time | Memory |
-|-|-|-|-|-|
-| 15 choices | default | 688,105 | 0.2 s | 110 MB |
-| 24 choices | default | refused | 0.2 s | 110 MB |
-| 100 choices | default | refused | 0.4 s | 170 MB |
-| 1,000 choices | default | refused | 2 s | 770 MB |
-| 24 choices, 1,000 alternatives, then 1,000 parallel steps | default | refused | 2 s | 770 MB |
-| 24 choices, then 999 nested parallel groups | default | refused | 1 s | 550 MB |
-| 100 parallel steps | default | refused | under 0.1 s | 2 MB |
-| 10,000 steps in a sequence | default | 119,998 | 2 s | 420 MB |
-| 20,000 steps in a sequence | default | 239,998 | 10 s | 1.6 GB |
-| 1,000 steps in a sequence, all calls with `tries 99` | default | 899,701 | 2 s | 460 MB |
-| 10,000 such steps | default | refused | 20 s | 3.5 GB |
-| 12 parallel steps | raised | 18 million | 3 s | 2.1 GB |
-| 20 choices | raised | 22 million | 9 s | 3.5 GB |
-
-So a workflow of many thousands of steps, or a limit raised very high, can still need more memory than there is. Then no rows are printed, and the command exits with 102 unless the system kills it first.
-
-## What's proved and what's tested
-
-**Proved,** for every workflow that's accepted and every list of outcomes. Most of these are stated in src/guarantees.stet and src/tracing.stet.
-
-A step *fails for good* when its last try fails. But an `escalate` step only does so by being dropped, and a `retry` step never does. Except under "Tries", "Drops" and "Recalls", handing a call to a person counts as starting or sending it, `done` as its success, and `back` or `drop` as a failure.
+These hold for every workflow that's accepted and every list of outcomes, and none rests on a check at run time. Most are stated in src/guarantees.stet and src/tracing.stet. Except under "People", a hand over counts as sending the call, `done` as its success, and `back` or `drop` as a failure.
 
 Unwinding:
-- A step that hasn't succeeded is never sent an undo, and nor is an irreversible one.
-- A step succeeds at most once, and so does its undo. Neither is sent again unless it has failed.
-- A step without `retry` or `escalate` is started no more often than its tries allow.
+- Only a step that has succeeded, and isn't irreversible, is ever sent an undo.
+- A step or an undo succeeds at most once, and is only sent again after it fails.
+- When a step's undo is sent, each later step of its sequence has never started, has failed or has been undone.
 - A run that ends as `failed` or `canceled` has undone every step that succeeded, and has no call in flight.
-- When a step's undo is sent, each step after it in a sequence has never started, has failed or has been undone.
 
 Going forward:
-- A step only starts when each step before it in a sequence, or an alternative to that one, has succeeded and hasn't been sent an undo. Once it has started, those earlier steps are never in flight again.
+- A step only starts when each earlier step of its sequence, or an alternative to that one, has succeeded and hasn't been sent an undo.
 - An alternative only starts when each one before it has had a step fail for good, and has been unwound.
-- A run that ends as `completed` has done one whole path: every member of a sequence or a parallel group, and just one member of a group of alternatives. No step on that path was sent an undo. Every other step has never started, has failed or has been undone.
+- A completed run has done one whole path, and has left no other step standing.
 
-Tries:
-- A call with `tries N` is sent to its service at most N times, and at most N more for each time that a person has handed it back.
-- The only calls that are handed over are `escalate` steps, `retry` steps with `tries`, and undos with `tries`. Each time, all N tries have failed first.
-- A call isn't sent to its service while a person has it, and is never with two people at once.
+Irreversible steps and cancels:
+- Apart from its size, a workflow is refused exactly when a step without `retry` follows an irreversible one in a sequence, or is in parallel with one. Alternatives that can never be tried don't count.
+- Once an irreversible step has succeeded, nothing is undone, only `retry` steps are in flight, and the only ending is `completed`.
+- From a cancel on, no step is sent unless an irreversible one has succeeded. A run has `refuse cancel` exactly when a cancel has come and such a step has succeeded.
 
-Drops:
-- A step can be dropped exactly when it's marked `escalate` and a person has it. An undo never can.
-- An `escalate` step's own failures never start a later alternative, or end the run as `failed`. For that, it has to be dropped, or another step has to fail for good.
-- A step that has been dropped is never sent, handed over, waited for or undone after that.
+People:
+- A call with N tries is sent at most N times, and at most N more for each `back`.
+- Only an `escalate` step, or a `retry` step or an undo with `tries`, is handed over, and only after all its tries have failed. A call is never with two people, or with a person and its service.
+- Only an `escalate` step can be dropped, exactly while a person has it. Its own failures never start an alternative or fail the run, and once dropped, it's never sent, handed over or undone.
+- A person whose step has been given up, or keeps a cancel pending, has been recalled just once since they got it. Nothing else is recalled.
 
-Recalls:
-- A person who has a step that has been given up, or that keeps a cancel pending, has been recalled since they got it.
-- After a cancel that hasn't been refused, each person who has an irreversible step has been recalled.
-- Only those steps are recalled, so an undo never is. A step is recalled while a person has it, and at most once for each hand over.
+Endings and size:
+- Every state is an ending or has a call in flight, and has a row for each outcome that can come. From any state, a run ends if its calls go on to succeed.
+- A run only ends as `failed` if a step with no later alternative has failed for good, and as `canceled` if a cancel came.
+- A table is never cut short or over the limit. A workflow is only refused for its size if claimflow's table for it, which isn't always the smallest possible, would be over the limit.
 
-Irreversible steps:
-- Apart from its size, a workflow is refused exactly when a step without `retry` comes after an irreversible one in a sequence, or is in parallel with one. Alternatives that can never be tried don't count.
-- Once an irreversible step has succeeded, no undo is sent or in flight, only `retry` steps are in flight, and the only ending is `completed`.
+## What's only tested
 
-Cancels:
-- From a cancel on, no step is started, retried or handed over unless an irreversible step has succeeded. So a cancel is only too late if that step had been started before it came.
-- A run has a row with `refuse cancel` exactly when a cancel has come and an irreversible step has succeeded.
+The proofs begin at the tree that the parser returns, whose meaning is in src/nesting.stet, and end at the table in memory. These things are only tested:
 
-Endings:
-- Every state is an ending or has a call in flight. It has a row for each answer to such a call, and for a cancel while there is one.
-- A run of n steps has at most 2n successes, counting undos. From any state, it ends if its calls go on to succeed, in whatever order.
-- A run only ends as `failed` if a step with no alternative after it has failed for good, and as `canceled` if a cancel came. After a cancel, it only ends as `completed` if an irreversible step has succeeded.
+- The workflow and the outcomes are read correctly, and the rows, warnings and refusals are printed correctly.
+- Each command uses the limit that it's given, and the limit doesn't change a table's state numbers.
+- Compiling finishes, and a refusal is quick however the steps are nested.
+- Each call, and the unwinding after a cancel, comes as early as it can.
+- A cancel or a failure gives up just the steps that it should. The proofs of recalls take the table's word for that.
+- A step that a failure has given up isn't retried or handed over, and states that differ only in forgotten tries are one state.
+- `drop` leads where `back` does for a step that has been given up or keeps a cancel pending.
+- A run with both a cancel and a failure has the right ending.
+- Each workflow that's refused for a late failure really has a run with one.
 
-Size (stated in src/transitions.stet and src/main.stet):
-- A table is never cut short, and has no more rows than the limit.
-- A workflow is only refused for its size if the table that claimflow would build has more rows than the limit. That isn't always the smallest table that would do. After an irreversible step, the rows repeat for each mix of alternatives that ran, and the repeats count.
-- `check`, `table` and `trace` only print their answer after building a table.
+src/comparison.tests compares the printed rows with an independent interpreter. It follows every path of all workflows of two steps with up to 2 tries, all of three steps without `tries`, and random ones of up to six steps. It follows random paths in workflows of up to 40.
 
-**Where the proofs stop.** They begin at the tree that the parser returns, whose meaning is given in src/nesting.stet, and end at the table in memory. So "in a sequence", "in parallel" and "alternative" mean what the nesting says, and flattening it is proved. Working out a row is proved never to panic. It isn't proved that flattening and building the table finish, and a table within the limit may not fit in memory. None of these rules rests on a check at run time.
-
-The rules also take each outcome at its word. Your engine has to keep each claim on the table that it began with, pass on each answer just once, and only report `fail` for a call that really didn't happen, which a timeout doesn't show.
-
-**Only tested:**
-- Reading the workflow, including the limit on nesting and an `escalate` step's default of one try.
-- The printed table and trace, how `trace` reads its outcomes, the warnings, and which steps a refusal names.
-- That all three commands use the limit that they're given, so that `check` accepts just what `table` prints, and that each row is printed as one line.
-- That the limit doesn't change a table's state numbers, and that a refusal is quick, however the steps are nested. With 10,000 steps or more, one can still take tens of seconds.
-- That a row says `hand over`, `done`, `back` and `drop` for just the calls that the proofs count as a person's, and `recall` for just the steps that they count as recalled, first and in order.
-- That a cancel or a failure gives up a person's undoable step as soon as it should. The proofs of recalls take the table's word for which steps have been given up.
-- That a step isn't retried or handed over once a failure elsewhere has given it up, and that states which differ only in forgotten counts are one state.
-- That `drop` leads where `back` does if the step has been given up or is keeping a cancel pending.
-- That a call is made as early as it can be, so that parallel branches really do overlap, and a retry or a hand over comes in the row of its failure.
-- How soon a cancel that isn't refused begins to unwind, and whether a run with both a cancel and a failure ends as `failed` or `canceled`.
-- That a failure gives up no more than it has to, so that an alternative isn't abandoned while one inside it could still take over.
-- That each refused workflow really has a run in which a step can fail for good after an irreversible one.
-
-The tests compare each printed row's phase, outcome and actions, and whether the workflow is refused, with an independent interpreter. They follow every path of these workflows:
-- Without `tries` or `escalate`: all of three steps, and random ones of up to six.
-- With `tries`: all of two steps with up to 2 tries, and random ones of up to four steps with up to 3 tries.
-- With `escalate`: all of three steps without `tries`, and random ones of up to four. Also all of two steps in which each `escalate` step has 1 or 2 tries, and its undo has no limit.
-
-Each of those tables is also built with a limit of just its printed rows, and refused with one fewer. In each, a person whose `done` is undone at once, or gets a cancel refused, has to have been recalled. Random workflows of up to 40 steps, with and without tries and `escalate`, are compared along random paths.
+To run it all, use `stet prove --thorough` and `stet test --thorough --scripts`. NOTES.md has the finer rules.
